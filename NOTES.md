@@ -1,0 +1,15 @@
+# Notes
+
+## Open questions about the spec
+- **What is in a conversion policy?** The spec doesn't say. Here it has the moment of the recut, the share of an episode that earns all of it, whether running rentals become ownership, and which way refunds round.
+- **Is a rental refunded for withdrawn text?** Here a rental that's running at the recut is refunded as a purchase is, however little time it has left. One that has ended gets nothing.
+- **Can a reader be charged less than one coin?** Here they can't, and rounding up would charge for text that they own. So quotes always round down, and may be 0.
+- **Can a serial be recut twice?** A purchase record names one whole old episode, so the parts of episodes that one recut leaves a reader with can't be fed into another.
+
+## Rules that must always hold
+1. I can still read every passage that I bought, if it's still published. I can read a rented one until my rental ends.
+2. I never pay again for text that I own.
+3. My rental never becomes ownership, and never lasts longer, unless the policy says that rentals are upgraded.
+4. I get back the withdrawn share of what I spent, in whole coins, once, and never more than I spent.
+5. Promotional coins never turn into paid ones.
+6. What I get depends on my own purchases, and on nobody else's.
