@@ -1,0 +1,27 @@
+// The arithmetic of quotes and refunds. Text is measured in words, and money in whole coins.
+
+must not panic
+
+pub type Coins = Int where it >= 0
+pub type Words = Int where it >= 0
+
+// Some of an episode's words, such as those that a reader owns.
+pub data Share { part: Words, whole: Words } where part <= whole and whole > 0
+
+// What it costs to complete an episode. It's rounded down, since the fraction of a coin that
+// rounding up would add is a charge for text that the reader owns.
+pub fn price_to_complete(list_price: Coins, owned: Share) -> Coins {
+  spec lacking = owned.whole - owned.part
+
+  claim result * owned.whole <= list_price * lacking < (result + 1) * owned.whole
+  claim result <= list_price
+  claim if owned.part == 0 { result == list_price }
+
+  list_price.mul_div(owned.whole - owned.part, owned.whole, :floor) else never
+}
+
+pub proof fn owning_more_never_costs_more(list_price: Coins, less: Share, more: Share) {
+  require less.whole == more.whole, less.part <= more.part
+
+  claim price_to_complete(list_price, more) <= price_to_complete(list_price, less)
+}
