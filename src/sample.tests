@@ -1,0 +1,32 @@
+// A small serial that the tests share.
+//
+//   old episode  | 1               | 2      | 3                 | 4         |
+//   passage      | storm  | wreck  | island | dream     | sail  | song      |
+//   words        | 600    | 400    | 1000   | 250       | 750   | 500       |
+//   new episode  | A      | B               | withdrawn | C     | withdrawn |
+//
+// C also has 250 words of new text, and D is all new.
+import ./editions { Fate, Length, Listing, OldId, Passage, PassageId, PassageMap }
+
+pub fn passage(id: PassageId, words: Length, from: OldId, fate: Fate) -> Passage {
+  Passage { id, words, from, fate }
+}
+
+pub fn serial() -> PassageMap {
+  PassageMap {
+    passages: [
+      passage("storm", 600, "1", :moved_to("A")),
+      passage("wreck", 400, "1", :moved_to("B")),
+      passage("island", 1000, "2", :moved_to("B")),
+      passage("dream", 250, "3", :withdrawn),
+      passage("sail", 750, "3", :moved_to("C")),
+      passage("song", 500, "4", :withdrawn),
+    ],
+    episodes: [
+      Listing { id: "A", price: 6 },
+      Listing { id: "B", price: 14 },
+      Listing { id: "C", price: 10, added_words: 250 },
+      Listing { id: "D", price: 9, added_words: 900 },
+    ],
+  }
+}
