@@ -6,7 +6,10 @@
 //   new episode  | A      | B               | withdrawn | C     | withdrawn |
 //
 // C also has 250 words of new text, and D is all new.
+import ./coins { Coins, Payment }
 import ./editions { Fate, Length, Listing, OldId, Passage, PassageId, PassageMap }
+import ./policy { Policy }
+import ./purchases { Purchase, PurchaseId, Tenure }
 
 pub fn passage(id: PassageId, words: Length, from: OldId, fate: Fate) -> Passage {
   Passage { id, words, from, fate }
@@ -29,4 +32,20 @@ pub fn serial() -> PassageMap {
       Listing { id: "D", price: 9, added_words: 900 },
     ],
   }
+}
+
+pub fn day(number: u8) -> Moment { Moment.epoch() + 24h * number }
+
+// The recut is on day 10.
+pub fn plain_policy() -> Policy { Policy { effective_at: day(10) } }
+
+// One of Ann's purchases.
+pub fn purchase(
+  id: PurchaseId,
+  episode: OldId,
+  tenure: Tenure,
+  paid: Coins = 8,
+  promotional: Coins = 4,
+) -> Purchase {
+  Purchase { id, reader: "ann", episode, tenure, spent: Payment { paid, promotional } }
 }

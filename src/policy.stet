@@ -1,0 +1,19 @@
+// The publisher's choices for one recut. Each default is the one that gives away the least.
+
+import ./coins { Rounding }
+
+pub data Policy {
+  // When the new edition replaces the old. A rental that ends at or before this counts for nothing.
+  effective_at: Moment,
+
+  // A reader who owns at least this much of a new episode is granted all of it.
+  grant_at_percent: Percent = 100,
+  rentals: Rentals = :keep,
+  refund_rounding: Rounding = :down,
+}
+
+// This can't be 0, which would grant every episode to everyone.
+pub type Percent = Int where 1 <= it <= 100
+
+// Whether a running rental keeps its end, or becomes ownership.
+pub type Rentals = keep | upgrade
