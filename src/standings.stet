@@ -1,0 +1,76 @@
+// Where a reader stands with one new episode: they're granted it, or quoted a price for the rest.
+
+import ./coins { Coins, Share, Words, price_to_complete }
+import ./editions { Episode, Length, NewId, Passage, PassageId }
+import ./policy { Percent }
+import ./purchases { Holdings, Tenure }
+
+must only panic explicitly
+
+// Rented words aren't among `owned_words`, so they neither earn a grant nor lower a price.
+pub data Standing { episode: NewId, words: Length, owned_words: Words, outcome: Outcome }
+pub type Outcome = granted | quoted(Quote)
+
+// `kept` is what the reader may read of the episode without paying the price.
+pub data Quote { price: Coins, kept: List<Kept> }
+pub data Kept { passage: PassageId, tenure: Tenure }
+
+pub spec fn words_owned(passages: [Passage], holdings: Holdings) -> Int {
+  passages.sum(passage => if holdings.get(passage.from) is some(:owned) {
+    passage.words
+  } else {
+    0
+  })
+}
+
+pub fn standing_in(episode: Episode, holdings: Holdings, grant_at_percent: Percent) -> Standing {
+  claim result.episode == episode.listing.id and result.words == episode.words
+  claim result.owned_words == words_owned(episode.passages, holdings)
+  claim (result.outcome is :granted)
+    == (100 * result.owned_words >= grant_at_percent * result.words)
+
+  // The price is the list price of the words that the reader lacks, rounded down.
+  claim if result.outcome is :quoted(quote) {
+    spec exact = episode.listing.price * (result.words - result.owned_words)
+    quote.price * result.words <= exact < (quote.price + 1) * result.words
+  }
+
+  // Each passage that the reader holds is kept on the same terms, and no other is.
+  claim if result.outcome is :quoted(quote) {
+    every passage in episode.passages {
+      if holdings.get(passage.from) is some(tenure) {
+        quote.kept.has(Kept { passage: passage.id, tenure })
+      }
+    }
+  }
+
+  claim if result.outcome is :quoted(quote) {
+    every kept in quote.kept {
+      any passage in episode.passages {
+        passage.id == kept.passage and holdings.get(passage.from) == kept.tenure
+      }
+    }
+  }
+
+  var kept = List<Kept>(), owned_words = 0
+  for at, passage in episode.passages {
+    invariant owned_words == words_owned(episode.passages[..at], holdings)
+
+    tenure = holdings.get(passage.from) else continue
+    kept.push(Kept { passage: passage.id, tenure })
+    if tenure is :owned { owned_words += passage.words }
+  }
+
+  owned = Share { part: owned_words, whole: episode.words }
+  outcome: Outcome = if earns_grant(owned, grant_at_percent) {
+    :granted
+  } else {
+    :quoted(Quote { price: price_to_complete(episode.listing.price, owned), kept })
+  }
+
+  Standing { episode: episode.listing.id, words: episode.words, owned_words, outcome }
+}
+
+fn earns_grant(owned: Share, grant_at_percent: Percent) -> Bool {
+  i128(owned.part) * 100 >= i128(owned.whole) * grant_at_percent
+}
