@@ -15,6 +15,15 @@ pub type Outcome = granted | quoted(Quote)
 pub data Quote { price: Coins, kept: List<Kept> }
 pub data Kept { passage: PassageId, tenure: Tenure }
 
+// Whether the reader may read a passage of this episode at that moment.
+pub fn Standing.can_read(self, passage: PassageId, moment: Moment) -> Bool {
+  match @outcome {
+    :granted => true
+    :quoted(quote) =>
+      quote.kept.any(kept => kept.passage == passage and kept.tenure.lasts_past(moment))
+  }
+}
+
 pub spec fn words_owned(passages: [Passage], holdings: Holdings) -> Int {
   passages.sum(passage => if holdings.get(passage.from) is some(:owned) {
     passage.words

@@ -1,0 +1,104 @@
+// The library's entry point. Make a Conversion, record every purchase, and then ask for each
+// reader's statement. Nothing here reads a clock or a file, or moves a coin.
+
+import ./editions { OldId, Passage, Recut }
+import ./policy { Policy }
+import ./purchases { Purchase, PurchaseId, ReaderId, holdings_of, owns, rents }
+import ./standings { Standing, standing_in }
+
+must only panic explicitly
+
+pub type Conversion {
+  pub readonly recut: Recut,
+  pub readonly policy: Policy,
+  by_reader: Map<ReaderId, List<Purchase>>,
+  recorded_ids: Set<PurchaseId>,
+}
+
+// What one reader has after the recut. `episodes` has every new episode, in the map's order.
+pub data Statement { reader: ReaderId, episodes: List<Standing> }
+
+pub type PurchaseError = repeated_purchase(PurchaseId) | unknown_episode(OldId)
+
+pub PurchaseError is Shown {
+  fn text(self) -> Text {
+    match self {
+      :repeated_purchase(id) => "purchase {id} is listed twice"
+      :unknown_episode(id) => "the map has no passage from old episode {id}"
+    }
+  }
+}
+
+pub fn Conversion.new(take recut: Recut, policy: Policy) -> Conversion {
+  claim identical(result.recut, old recut) and result.policy == policy
+  claim every reader: ReaderId { result.purchases_of(reader).is_empty() }
+
+  Conversion { recut, policy, by_reader: Map(), recorded_ids: Set() }
+}
+
+// The readers who have a purchase, in the order in which they were first recorded.
+pub fn Conversion.readers(self) -> List<ReaderId> { @by_reader.keys() }
+
+pub fn Conversion.purchases_of(self, reader: ReaderId) -> [Purchase] {
+  @by_reader.get(reader) else []
+}
+
+// A repeated record would be refunded twice, and one for an episode that the map doesn't know
+// would be lost, so both are refused.
+pub fn Conversion.record(edit self, purchase: Purchase) {
+  claim succeeds
+    == (not (old @recorded_ids).has(purchase.id) and @recut.withdrawn_shares.has(purchase.episode))
+  claim if fails { identical(self, old self) }
+  claim identical(@recut, old @recut) and @policy == old @policy
+
+  // It counts for its own reader, and for nobody else.
+  claim if succeeds {
+    @purchases_of(purchase.reader) == (old self).purchases_of(purchase.reader) + [purchase]
+  }
+
+  claim every other: ReaderId {
+    other == purchase.reader or @purchases_of(other) == (old self).purchases_of(other)
+  }
+
+  if @recorded_ids.has(purchase.id) { fail PurchaseError.repeated_purchase(purchase.id) }
+  if not @recut.withdrawn_shares.has(purchase.episode) {
+    fail PurchaseError.unknown_episode(purchase.episode)
+  }
+
+  @recorded_ids.add(purchase.id)
+  @by_reader.get_or_insert(purchase.reader, []).push(purchase)
+}
+
+// A reader with no purchases is quoted the list price of everything.
+pub fn Conversion.statement(self, reader: ReaderId) -> Statement {
+  spec purchases = @purchases_of(reader)
+
+  claim result.reader == reader
+  claim result.episodes.size == @recut.episodes.size
+  claim every at, episode in @recut.episodes {
+    result.episodes[at]
+      == standing_in(episode, holdings_of(purchases, @policy), @policy.grant_at_percent)
+  }
+
+  // A published passage can be read for as long as it was bought or rented for.
+  claim every passage in @recut.map.passages {
+    every moment: Moment {
+      if passage.fate is :moved_to(_)
+          and moment >= @policy.effective_at
+          and (owns(purchases, @policy, passage.from) or rents(purchases, passage.from, moment)) {
+        result.can_read(passage, moment)
+      }
+    }
+  }
+
+  holdings = holdings_of(@purchases_of(reader), @policy)
+  episodes =
+    @recut.episodes.map(episode => standing_in(episode, holdings, @policy.grant_at_percent))
+  Statement { reader, episodes }
+}
+
+// Whether the reader may read one of the map's passages in the new edition, without paying more.
+pub fn Statement.can_read(self, passage: Passage, moment: Moment) -> Bool {
+  :moved_to(id) = passage.fate else return false
+  @episodes.any(standing => standing.episode == id and standing.can_read(passage.id, moment))
+}

@@ -1,0 +1,54 @@
+import ./editions { PassageId }
+import ./sample { day, plain_policy, purchase, serial }
+
+fn converted(purchases: [Purchase], policy: Policy = plain_policy()) -> Conversion {
+  var conversion = Conversion(Recut(serial()), policy)
+  for record in purchases { conversion.record(record) }
+  conversion
+}
+
+fn readable(statement: Statement, moment: Moment) -> List<PassageId> {
+  serial().passages
+    .filter(passage => statement.can_read(passage, moment))
+    .map(passage => passage.id)
+}
+
+test "a reader keeps what they bought, and what they rented until the rental ends" {
+  statement = converted([
+    purchase("p1", "1", :owned),
+    purchase("p2", "3", :rented_until(day(20))),
+    purchase("p3", "4", :owned),
+  ]).statement("ann")
+
+  expect readable(statement, day(20) - 1ms) == ["storm", "wreck", "sail"]
+  expect readable(statement, day(20)) == ["storm", "wreck"]
+}
+
+test "an episode that was bought twice is owned once" {
+  statement = converted([purchase("p1", "1", :owned), purchase("p2", "1", :owned)]).statement("ann")
+  expect statement.episodes.map(standing => standing.owned_words) == [600, 400, 0, 0]
+}
+
+test "one reader's purchases do nothing for another" {
+  conversion = converted([
+    Purchase { ..purchase("p1", "2", :owned), reader: "bo" },
+    purchase("p2", "1", :owned),
+  ])
+
+  expect conversion.readers() == ["bo", "ann"]
+  expect readable(conversion.statement("ann"), day(10)) == ["storm", "wreck"]
+  expect readable(conversion.statement("bo"), day(10)) == ["island"]
+  expect readable(conversion.statement("cy"), day(10)).is_empty()
+}
+
+test "a repeated purchase, or one of an unknown episode, is refused and changes nothing" {
+  var conversion = converted([purchase("p1", "1", :owned)])
+  expect conversion.record(Purchase {
+    ..purchase("p1", "2", :owned),
+    reader: each("ann", "bo"),
+  }) fails :repeated_purchase("p1")
+
+  expect conversion.record(purchase("p2", "A", :owned)) fails :unknown_episode("A")
+  expect conversion.readers() == ["ann"] and conversion.purchases_of("ann").size == 1
+  conversion.record(purchase("p2", "2", :owned))
+}
