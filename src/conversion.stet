@@ -4,6 +4,7 @@
 import ./editions { OldId, Passage, Recut }
 import ./policy { Policy }
 import ./purchases { Purchase, PurchaseId, ReaderId, holdings_of, owns, rents }
+import ./refunds { Refund, refund_of }
 import ./standings { Standing, standing_in }
 
 must only panic explicitly
@@ -14,9 +15,17 @@ pub type Conversion {
   by_reader: Map<ReaderId, List<Purchase>>,
   recorded_ids: Set<PurchaseId>,
 }
+  claim every reader, purchases in @by_reader {
+    every purchase in purchases {
+      purchase.reader == reader
+        and @recorded_ids.has(purchase.id)
+        and @recut.withdrawn_shares.has(purchase.episode)
+    }
+  }
 
-// What one reader has after the recut. `episodes` has every new episode, in the map's order.
-pub data Statement { reader: ReaderId, episodes: List<Standing> }
+// What one reader has after the recut. `episodes` has every new episode, in the map's order,
+// and `refunds` follow the order of the purchases.
+pub data Statement { reader: ReaderId, episodes: List<Standing>, refunds: List<Refund> }
 
 pub type PurchaseError = repeated_purchase(PurchaseId) | unknown_episode(OldId)
 
@@ -80,6 +89,8 @@ pub fn Conversion.statement(self, reader: ReaderId) -> Statement {
       == standing_in(episode, holdings_of(purchases, @policy), @policy.grant_at_percent)
   }
 
+  claim result.refunds == purchases.filter_map(purchase => refund_of(purchase, @recut, @policy))
+
   // A published passage can be read for as long as it was bought or rented for.
   claim every passage in @recut.map.passages {
     every moment: Moment {
@@ -94,7 +105,8 @@ pub fn Conversion.statement(self, reader: ReaderId) -> Statement {
   holdings = holdings_of(@purchases_of(reader), @policy)
   episodes =
     @recut.episodes.map(episode => standing_in(episode, holdings, @policy.grant_at_percent))
-  Statement { reader, episodes }
+  refunds = @purchases_of(reader).filter_map(purchase => refund_of(purchase, @recut, @policy))
+  Statement { reader, episodes, refunds }
 }
 
 // Whether the reader may read one of the map's passages in the new edition, without paying more.

@@ -52,3 +52,14 @@ test "a repeated purchase, or one of an unknown episode, is refused and changes 
   expect conversion.readers() == ["ann"] and conversion.purchases_of("ann").size == 1
   conversion.record(purchase("p2", "2", :owned))
 }
+
+test "each purchase of a withdrawn episode has its own refund" {
+  statement = converted([
+    purchase("p1", "4", :owned, paid: 5, promotional: 0),
+    purchase("p2", "1", :owned),
+    purchase("p3", "4", :owned, paid: 0, promotional: 5),
+  ]).statement("ann")
+
+  expect statement.refunds.map(refund => (refund.purchase, refund.coins.paid))
+    == [("p1", 5), ("p3", 0)]
+}
