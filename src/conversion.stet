@@ -3,7 +3,7 @@
 
 import ./editions { OldId, Passage, Recut }
 import ./policy { Policy }
-import ./purchases { Purchase, PurchaseId, ReaderId, holdings_of, owns, rents }
+import ./purchases { Purchase, PurchaseId, ReaderId, holdings_of }
 import ./refunds { Refund, refund_of }
 import ./standings { Standing, standing_in }
 
@@ -15,6 +15,7 @@ pub type Conversion {
   by_reader: Map<ReaderId, List<Purchase>>,
   recorded_ids: Set<PurchaseId>,
 }
+  claim every _, purchases in @by_reader { have_different_ids(purchases) }
   claim every reader, purchases in @by_reader {
     every purchase in purchases {
       purchase.reader == reader
@@ -22,6 +23,12 @@ pub type Conversion {
         and @recut.withdrawn_shares.has(purchase.episode)
     }
   }
+
+pub spec fn have_different_ids(purchases: [Purchase]) -> Bool {
+  every later in 0..purchases.size {
+    every earlier in 0..later { purchases[earlier].id != purchases[later].id }
+  }
+}
 
 // What one reader has after the recut. `episodes` has every new episode, in the map's order,
 // and `refunds` follow the order of the purchases.
@@ -90,17 +97,6 @@ pub fn Conversion.statement(self, reader: ReaderId) -> Statement {
   }
 
   claim result.refunds == purchases.filter_map(purchase => refund_of(purchase, @recut, @policy))
-
-  // A published passage can be read for as long as it was bought or rented for.
-  claim every passage in @recut.map.passages {
-    every moment: Moment {
-      if passage.fate is :moved_to(_)
-          and moment >= @policy.effective_at
-          and (owns(purchases, @policy, passage.from) or rents(purchases, passage.from, moment)) {
-        result.can_read(passage, moment)
-      }
-    }
-  }
 
   holdings = holdings_of(@purchases_of(reader), @policy)
   episodes =

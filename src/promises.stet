@@ -1,0 +1,106 @@
+// What a reader is promised, in terms of their purchase records, the map and their statement.
+
+import ./conversion { Conversion }
+import ./editions { Passage }
+import ./purchases { ReaderId, owns, rents }
+
+// A passage that's still published can be read for as long as it was bought or rented for.
+pub proof fn access_is_kept(
+  conversion: Conversion,
+  reader: ReaderId,
+  passage: Passage,
+  moment: Moment,
+) {
+  spec purchases = conversion.purchases_of(reader)
+
+  require conversion.recut.map.passages.has(passage), passage.fate is :moved_to(_)
+  require moment >= conversion.policy.effective_at
+  require owns(purchases, conversion.policy, passage.from) or rents(purchases, passage.from, moment)
+
+  claim conversion.statement(reader).can_read(passage, moment)
+
+  if passage.fate is :moved_to(id)
+      and conversion.recut.map.episodes.find_where(listing => listing.id == id) is some(at) {
+    prove conversion.recut.episodes[at].passages.has(passage)
+    prove conversion.statement(reader).episodes[at].can_read(passage.id, moment)
+  }
+}
+
+// A quote is at most the list price of the words that the reader doesn't own, and there's none for
+// an episode that they own all of.
+pub proof fn owned_text_is_never_charged_for(conversion: Conversion, reader: ReaderId, at: Size) {
+  require at < conversion.recut.episodes.size
+
+  spec purchases = conversion.purchases_of(reader)
+  spec episode = conversion.recut.episodes[at]
+  spec standing = conversion.statement(reader).episodes[at]
+  spec owned = episode.passages.sum(passage => if owns(purchases, conversion.policy, passage.from) {
+    passage.words
+  } else {
+    0
+  })
+
+  claim standing.owned_words == owned
+  claim if standing.outcome is :quoted(quote) {
+    owned < episode.words
+      and quote.price * episode.words <= episode.listing.price * (episode.words - owned)
+  }
+}
+
+// Of an episode that isn't granted, a reader keeps only what they own or are still renting.
+pub proof fn nothing_else_is_kept(
+  conversion: Conversion,
+  reader: ReaderId,
+  at: Size,
+  moment: Moment,
+) {
+  require at < conversion.recut.episodes.size, moment >= conversion.policy.effective_at
+
+  spec purchases = conversion.purchases_of(reader)
+
+  claim if conversion.statement(reader).episodes[at].outcome is :quoted(quote) {
+    every kept in quote.kept.filter(candidate => candidate.tenure.lasts_past(moment)) {
+      any passage in conversion.recut.episodes[at].passages {
+        passage.id == kept.passage
+          and (owns(purchases, conversion.policy, passage.from)
+            or rents(purchases, passage.from, moment))
+      }
+    }
+  }
+}
+
+// Unless rentals are upgraded, a reader who only rented can read nothing once the rentals end.
+pub proof fn renting_is_not_owning(
+  conversion: Conversion,
+  reader: ReaderId,
+  passage: Passage,
+  moment: Moment,
+) {
+  require conversion.policy.rentals is :keep, moment >= conversion.policy.effective_at
+  require every purchase in conversion.purchases_of(reader) {
+    purchase.tenure is :rented_until(end) and end <= moment
+  }
+
+  claim not conversion.statement(reader).can_read(passage, moment)
+}
+
+// Every refund is of one of the reader's own purchases, and within what that cost in each kind of
+// coin.
+pub proof fn refunds_were_spent(conversion: Conversion, reader: ReaderId) {
+  claim every refund in conversion.statement(reader).refunds {
+    any purchase in conversion.purchases_of(reader) {
+      purchase.id == refund.purchase
+        and purchase.reader == reader
+        and refund.coins.paid <= purchase.spent.paid
+        and refund.coins.promotional <= purchase.spent.promotional
+    }
+  }
+}
+
+pub proof fn nothing_is_refunded_twice(conversion: Conversion, reader: ReaderId) {
+  spec refunds = conversion.statement(reader).refunds
+
+  claim every later in 0..refunds.size {
+    every earlier in 0..later { refunds[earlier].purchase != refunds[later].purchase }
+  }
+}
