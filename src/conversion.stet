@@ -1,6 +1,7 @@
 // The library's entry point. Make a Conversion, record every purchase, and then ask for each
 // reader's statement. Nothing here reads a clock or a file, or moves a coin.
 
+import json { Json }
 import ./editions { OldId, Passage, Recut }
 import ./policy { Policy }
 import ./purchases { Purchase, PurchaseId, ReaderId, holdings_of }
@@ -32,7 +33,7 @@ pub spec fn have_different_ids(purchases: [Purchase]) -> Bool {
 
 // What one reader has after the recut. `episodes` has every new episode, in the map's order,
 // and `refunds` follow the order of the purchases.
-pub data Statement { reader: ReaderId, episodes: List<Standing>, refunds: List<Refund> }
+pub data Statement is Json { reader: ReaderId, episodes: List<Standing>, refunds: List<Refund> }
 
 pub type PurchaseError = repeated_purchase(PurchaseId) | unknown_episode(OldId)
 

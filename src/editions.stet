@@ -1,5 +1,6 @@
 // How the old edition's text is laid out in the new one.
 
+import json { Json }
 import ./coins { Coins, Share, Words }
 
 must only panic explicitly
@@ -18,7 +19,7 @@ pub type Fate = moved_to(NewId) | withdrawn
 pub data Listing { id: NewId, price: Coins, added_words: Words = 0 }
 
 // What the publisher says about the recut. The passages have to cover all of the old text.
-pub data PassageMap { passages: List<Passage>, episodes: List<Listing> }
+pub data PassageMap is Json { passages: List<Passage>, episodes: List<Listing> }
 
 pub type MapError =
   | repeated_passage(PassageId)

@@ -1,8 +1,9 @@
 // The publisher's choices for one recut. Each default is the one that gives away the least.
 
+import json { Json }
 import ./coins { Rounding }
 
-pub data Policy {
+pub data Policy is Json {
   // When the new edition replaces the old. A rental that ends at or before this counts for nothing.
   effective_at: Moment,
 

@@ -1,5 +1,6 @@
 // Purchase records, and what a reader holds because of them.
 
+import json { Json }
 import ./coins { Payment }
 import ./editions { OldId }
 import ./policy { Policy }
@@ -11,7 +12,7 @@ pub type ReaderId = distinct Text
 
 // A reader bought or rented one episode of the old edition. `tenure` has no default, so that a
 // rental can't pass for ownership because a field was left out.
-pub data Purchase {
+pub data Purchase is Json {
   id: PurchaseId,
   reader: ReaderId,
   episode: OldId,

@@ -1,0 +1,109 @@
+// These tests run the real main on a simulated machine.
+import server/scenarios { CommandResult, run_command, write_file }
+
+const example_map: [u8] = embed "../example/map.json"
+const example_policy: [u8] = embed "../example/policy.json"
+const example_purchases: [u8] = embed "../example/purchases.jsonl"
+const example_statements: Str = embed "../example/statements.jsonl"
+
+const bought =
+  `{"id":"p","reader":"ann","episode":"3","tenure":"owned","spent":{"paid":3,"promotional":0}}`
+
+fn with_example(scene: fn()) {
+  scenarios.run(
+    main,
+    autostart: false,
+    files: [("map", example_map), ("policy", example_policy), ("purchases", example_purchases)],
+    scene,
+  )
+}
+
+fn refusal(message: Str) -> CommandResult {
+  CommandResult { exit_code: 1, stderr: "recut: {message}\n" }
+}
+
+test "purchases come from a file or from standard input" with scenarios {
+  with_example(() => {
+    expected = CommandResult { stdout: example_statements }
+    expect run_command("map policy purchases") == expected
+    expect run_command("map policy", input: example_purchases) == expected
+    expect run_command("map policy", input: "\n \r\n") == CommandResult {}
+  })
+}
+
+test "one reader can be asked for, even one with no purchases" with scenarios {
+  with_example(() => {
+    expect run_command("map policy purchases --reader bo").stdout
+      == "{example_statements.lines()[1]}\n"
+    stranger = run_command("map policy purchases --reader cy").stdout
+    expect stranger.lines().size == 1 and stranger.count(`"owned_words":0`) == 3
+  })
+}
+
+test "each choice in the policy's file is followed" with scenarios {
+  with_example(() => {
+    rented = bought.replace(`"owned"`, `{"rented_until":"2027-02-03T00:00:00Z"}`)
+    write_file("policy", `{"effective_at":"2027-02-01T00:00:00Z"}`)
+    plain = run_command("map policy", input: rented).stdout
+    expect plain.contains(`"rented_until"`) and plain.contains(`"coins":{"paid":0,`)
+
+    write_file(
+      "policy",
+      `{"effective_at":"2027-02-01T00:00:00Z","grant_at_percent":90,"rentals":"upgrade","refund_rounding":"up"}`,
+    )
+    generous = run_command("map policy", input: rented).stdout
+    expect generous.contains(`"granted"`) and generous.contains(`"coins":{"paid":1,`)
+  })
+}
+
+test "a bad purchase is reported with its line, and no statement is printed" with scenarios {
+  (second, message) = each(
+    (bought, "purchase p is listed twice"),
+    (
+      bought.replace(`"p"`, `"q"`).replace(`"3"`, `"C"`),
+      "the map has no passage from old episode C",
+    ),
+    (bought.replace(`"tenure":"owned",`, ""), `"tenure": is needed`),
+    (bought.replace(":3", ":1.5"), `"spent.paid": must be a whole number`),
+    (bought.replace(":3", ":-1"), `"spent.paid": must be at least 0`),
+  )
+
+  with_example(() => {
+    expect run_command("map policy", input: "{bought}\n\n{second}\n")
+      == refusal("line 3 of the purchases: {message}")
+  })
+}
+
+test "a bad map is refused" with scenarios {
+  (right, wrong, message) = each(
+    (`"id": "wreck"`, `"id": "storm"`, "passage storm is listed twice"),
+    (`"moved_to": "A"`, `"moved_to": "Z"`, "passage storm moves to Z, which isn't a new episode"),
+    (`, "fate": "withdrawn"`, "", `"passages[3].fate": is needed`),
+    ("600", "0", `"passages[0].words": must be at least 1`),
+  )
+
+  with_example(() => {
+    write_file("map", example_map.replace(right, wrong))
+    expect run_command("map policy purchases") == refusal("the map: {message}")
+  })
+}
+
+test "a policy with a misspelled choice, or that grants everything, is refused" with scenarios {
+  with_example(() => {
+    write_file("policy", example_policy.replace("percent", "per_cent"))
+    expect run_command("map policy purchases") == refusal(
+      "the policy: line 1: grant_at_per_cent isn't allowed here. Did you mean grant_at_percent?"
+    )
+    write_file("policy", example_policy.replace("90", "0"))
+    expect run_command("map policy purchases")
+      == refusal(`the policy: "grant_at_percent": must be 1 to 100`)
+  })
+}
+
+test "a missing file or argument exits with 2" with scenarios {
+  with_example(() => {
+    expect run_command("map policy x")
+      == CommandResult { exit_code: 2, stderr: "recut: \"x\": no such file or folder\n" }
+    expect run_command("map").exit_code == 2
+  })
+}
