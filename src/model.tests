@@ -1,0 +1,161 @@
+// Compares statements with a slow model, which follows each word and counts out each coin. The
+// model calls none of the library's functions.
+import ./coins { Payment, Rounding, Share }
+import ./conversion { Conversion, Statement }
+import ./editions { Fate, Listing, NewId, OldId, Passage, PassageId, PassageMap, Recut }
+import ./policy { Percent, Policy, Rentals }
+import ./purchases { Purchase, PurchaseId, ReaderId, Tenure }
+import ./refunds { Refund }
+import ./sample { day }
+import ./standings { Kept, Quote, Standing }
+
+// There are few of everything, so that passages and purchases often share an episode, and rentals
+// end before the recut, at it and after it.
+type Three = first | second | third
+type Few = Int where 0 <= it <= 12
+type Day = u8 where it <= 4
+
+const recut_day: Day = 2
+
+data DrawnPassage { extra_words: Few, from: Three, to: Three? }
+data DrawnListing { price: Few, added_words: Few }
+data DrawnPurchase { is_anns: Bool, passage: u8, ends: Day?, paid: Few, promotional: Few }
+
+// A new episode that would be empty is left out.
+fn map_from(drawn_passages: [DrawnPassage], drawn_listings: [DrawnListing; 3]) -> PassageMap {
+  var map = PassageMap { passages: [], episodes: [] }
+  for at, drawn in drawn_passages {
+    fate: Fate = if drawn.to is some(to) { :moved_to(NewId(to.name)) } else { :withdrawn }
+    map.passages.push(Passage {
+      id: PassageId("{at}"),
+      words: 1 + drawn.extra_words,
+      from: OldId(drawn.from.name),
+      fate,
+    })
+  }
+
+  for at, episode in Three.all {
+    drawn = drawn_listings[at]
+    if drawn.added_words == 0 and not drawn_passages.any(passage => passage.to == episode) {
+      continue
+    }
+
+    map.episodes.push(Listing {
+      id: NewId(episode.name),
+      price: drawn.price,
+      added_words: drawn.added_words,
+    })
+  }
+
+  map
+}
+
+fn purchases_from(drawn_purchases: [DrawnPurchase], map: PassageMap) -> List<Purchase> {
+  var purchases = List<Purchase>()
+  if map.passages.is_empty() { return purchases }
+  for at, drawn in drawn_purchases {
+    purchases.push(Purchase {
+      id: PurchaseId("{at}"),
+      reader: if drawn.is_anns { "ann" } else { "bo" },
+      episode: map.passages[Int(drawn.passage) % map.passages.size].from,
+      tenure: if drawn.ends is some(end) { :rented_until(day(end)) } else { :owned },
+      spent: Payment { paid: drawn.paid, promotional: drawn.promotional },
+    })
+  }
+
+  purchases
+}
+
+// An item for each word, which is the passage that it's in.
+fn words_of(passages: [Passage]) -> List<Passage> {
+  passages.flat_map(passage => List.filled(passage.words, passage))
+}
+
+fn model_share(coins: Int, part: Int, whole: Int, rounding: Rounding) -> Int {
+  var counted = 0
+  while (counted + 1) * whole <= coins * part { counted += 1 }
+  if rounding is :up and counted * whole != coins * part { counted + 1 } else { counted }
+}
+
+fn model_tenure(passage: Passage, purchases: [Purchase], policy: Policy) -> Tenure? {
+  tenures =
+    purchases.filter(purchase => purchase.episode == passage.from).map(purchase => purchase.tenure)
+  if tenures.has(:owned) { return :owned }
+  last_end =
+    try tenures.filter_map(tenure => if tenure is :rented_until(end) { end } else { none }).max()
+  if last_end <= policy.effective_at { return none }
+  if policy.rentals is :upgrade { :owned } else { :rented_until(last_end) }
+}
+
+fn model_standing(
+  listing: Listing,
+  map: PassageMap,
+  purchases: [Purchase],
+  policy: Policy,
+) -> Standing {
+  passages = map.passages.filter(passage => passage.fate == :moved_to(listing.id))
+  words = words_of(passages).size + listing.added_words
+  owned_words =
+    words_of(passages).count(word => model_tenure(word, purchases, policy) is some(:owned))
+  quote = Quote {
+    price: model_share(listing.price, words - owned_words, words, :down),
+    kept: passages.filter_map(passage => Kept {
+      passage: passage.id,
+      tenure: try model_tenure(passage, purchases, policy),
+    }),
+  }
+
+  is_granted = model_share(100, owned_words, words, :down) >= policy.grant_at_percent
+  Standing {
+    episode: listing.id,
+    words,
+    owned_words,
+    outcome: if is_granted { :granted } else { :quoted(quote) },
+  }
+}
+
+fn model_refund(purchase: Purchase, map: PassageMap, policy: Policy) -> Refund? {
+  if purchase.tenure is :rented_until(end) and end <= policy.effective_at { return none }
+  words = words_of(map.passages.filter(passage => passage.from == purchase.episode))
+  gone = words.count(word => word.fate is :withdrawn)
+  if gone == 0 { return none }
+
+  // Each kind gets its whole coins. Of those that are still due, a promotional one comes first.
+  spent = purchase.spent
+  due = model_share(spent.paid + spent.promotional, gone, words.size, policy.refund_rounding)
+  var paid = model_share(spent.paid, gone, words.size, :down)
+  var promotional = model_share(spent.promotional, gone, words.size, :down)
+  while paid + promotional < due {
+    if promotional * words.size < spent.promotional * gone { promotional += 1 } else { paid += 1 }
+  }
+
+  Refund {
+    purchase: purchase.id,
+    withdrawn: Share { part: gone, whole: words.size },
+    coins: Payment { paid, promotional },
+  }
+}
+
+test "statements agree with the model" (
+  drawn_passages: List<DrawnPassage>,
+  drawn_listings: [DrawnListing; 3],
+  drawn_purchases: List<DrawnPurchase>,
+  grant_at_percent: Percent,
+  rentals: Rentals,
+  refund_rounding: Rounding,
+) {
+  map = map_from(drawn_passages, drawn_listings)
+  purchases = purchases_from(drawn_purchases, map)
+  policy = Policy { effective_at: day(recut_day), grant_at_percent, rentals, refund_rounding }
+  var conversion = Conversion(Recut(map), policy)
+  for purchase in purchases { conversion.record(purchase) }
+
+  for reader in [ReaderId("ann"), ReaderId("bo")] {
+    own = purchases.filter(purchase => purchase.reader == reader)
+    expect conversion.statement(reader) == Statement {
+      reader,
+      episodes: map.episodes.map(listing => model_standing(listing, map, own, policy)),
+      refunds: own.filter_map(purchase => model_refund(purchase, map, policy)),
+    }
+  }
+}
