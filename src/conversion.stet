@@ -62,7 +62,7 @@ pub fn Conversion.purchases_of(self, reader: ReaderId) -> [Purchase] {
 
 // A repeated record would be refunded twice, and one for an episode that the map doesn't know
 // would be lost, so both are refused.
-pub fn Conversion.record(edit self, purchase: Purchase) {
+pub fn Conversion.record(edit self, purchase: Purchase) fails PurchaseError {
   claim succeeds
     == (not (old @recorded_ids).has(purchase.id) and @recut.withdrawn_shares.has(purchase.episode))
   claim if fails { identical(self, old self) }

@@ -86,7 +86,7 @@ pub spec fn is_withdrawn_share(share: Share, passages: [Passage]) -> Bool {
       == passages.sum(passage => if passage.fate is :withdrawn { passage.words } else { 0 })
 }
 
-pub fn Recut.new(take map: PassageMap) -> Recut {
+pub fn Recut.new(take map: PassageMap) -> Recut fails MapError {
   claim if succeeds { result.map == old map }
 
   check_ids(map)

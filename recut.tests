@@ -1,0 +1,12 @@
+test "a whole conversion needs only the names that other projects can import" {
+  storm = Passage { id: "storm", words: 600, from: "1", fate: :moved_to("A") }
+  map = PassageMap { passages: [storm], episodes: [Listing { id: "A", price: 6 }] }
+  var converted = Conversion(Recut(map), Policy { effective_at: Moment.epoch() })
+  spent = Payment { paid: 6, promotional: 0 }
+  converted.record(Purchase { id: "p1", reader: "ann", episode: "1", tenure: :owned, spent })
+
+  statement = converted.statement("ann")
+  granted = Standing { episode: "A", words: 600, owned_words: 600, outcome: :granted }
+  expect statement == Statement { reader: "ann", episodes: [granted], refunds: [] }
+  expect statement.can_read(storm, Moment.epoch())
+}
