@@ -61,11 +61,7 @@ pub type Recut {
   }
 
   // No passage that's still published is left out of the episodes.
-  claim every passage in @map.passages {
-    if passage.fate is :moved_to(id) {
-      any listing in @map.episodes { listing.id == id }
-    }
-  }
+  claim every passage in @map.passages { has_a_place(passage, @map.episodes) }
 
   claim every passage in @map.passages { @withdrawn_shares.has(passage.from) }
   claim every id, share in @withdrawn_shares {
