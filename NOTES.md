@@ -13,3 +13,16 @@
 4. I get back the withdrawn share of what I spent, in whole coins, once, and never more than I spent.
 5. Promotional coins never turn into paid ones.
 6. What I get depends on my own purchases, and on nobody else's.
+
+## Other rules
+- Rented words don't lower a quote, and a renter isn't lent an episode's other passages, however few they are.
+- A quote of 0 coins isn't a grant.
+- A passage is in at most one new episode. A map that repeats a passage or a new episode, moves a passage to an unlisted episode, or has a new episode with no text, is refused.
+- A purchase whose id was already recorded is refused, and so is one of an old episode that isn't in the map.
+- Two purchases of one episode are each refunded. Of two rentals, the later end counts.
+- A rental has ended at the very moment of its `rented_until`.
+- A refund's total is rounded once. If the fractions of paid and promotional coins make only one coin between them, it's promotional.
+- A refund that rounds down to no coins is still listed. Every run lists the same refunds, so a store should pay each purchase's id once.
+- Ids are compared exactly. Old and new episodes may share a name without being related.
+- Statements come in the order in which their readers first appear. `--reader` with someone who bought nothing gives list prices.
+- An unknown field in any input is refused. Blank lines among the purchases are skipped.
