@@ -56,6 +56,15 @@ test "each choice in the policy's file is followed" with scenarios {
   })
 }
 
+test "by default, an episode that lacks one word isn't granted" with scenarios {
+  with_example(() => {
+    write_file("map", example_map.replace(`"added_words": 50`, `"added_words": 1`))
+    write_file("policy", `{"effective_at":"2027-02-01T00:00:00Z"}`)
+    expect run_command("map policy", input: bought).stdout
+      .contains(`"words":751,"owned_words":750,"outcome":{"quoted":`)
+  })
+}
+
 test "a bad purchase is reported with its line, and no statement is printed" with scenarios {
   (second, message) = each(
     (bought, "purchase p is listed twice"),

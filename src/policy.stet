@@ -13,6 +13,12 @@ pub data Policy is Json {
   refund_rounding: Rounding = :down,
 }
 
+// A publisher who chooses nothing gives away no text, and no fraction of a coin.
+claim every moment: Moment {
+  spec plain = Policy { effective_at: moment }
+  plain.grant_at_percent == 100 and plain.rentals is :keep and plain.refund_rounding is :down
+}
+
 // This can't be 0, which would grant every episode to everyone.
 pub type Percent = Int where 1 <= it <= 100
 
