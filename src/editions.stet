@@ -63,6 +63,9 @@ pub type Recut {
   // No passage that's still published is left out of the episodes.
   claim every passage in @map.passages { has_a_place(passage, @map.episodes) }
 
+  // A statement names passages and episodes by id, so one that was shared would unlock both.
+  claim repeats_no_id(@map)
+
   claim every passage in @map.passages { @withdrawn_shares.has(passage.from) }
   claim every id, share in @withdrawn_shares {
     is_withdrawn_share(share, @map.passages.filter(passage => passage.from == id))
@@ -76,6 +79,32 @@ pub spec fn has_a_place(passage: Passage, listings: [Listing]) -> Bool {
   }
 }
 
+pub spec fn repeats_no_id(map: PassageMap) -> Bool {
+  (every later in 0..map.passages.size {
+    every earlier in 0..later { map.passages[earlier].id != map.passages[later].id }
+  })
+    and every later in 0..map.episodes.size {
+      every earlier in 0..later { map.episodes[earlier].id != map.episodes[later].id }
+    }
+}
+
+spec fn new_words(listing: Listing, passages: [Passage]) -> Int {
+  moved = passages.filter(passage => passage.fate == :moved_to(listing.id))
+  listing.added_words + moved.sum(passage => passage.words)
+}
+
+spec fn old_words(id: OldId, passages: [Passage]) -> Int {
+  passages.filter(passage => passage.from == id).sum(passage => passage.words)
+}
+
+// The maps that are accepted. No new episode is empty, and no episode is too long to count.
+spec fn is_sound(map: PassageMap) -> Bool {
+  repeats_no_id(map)
+    and (every passage in map.passages { has_a_place(passage, map.episodes) })
+    and (every listing in map.episodes { 1 <= new_words(listing, map.passages) <= Int.max_value() })
+    and every passage in map.passages { old_words(passage.from, map.passages) <= Int.max_value() }
+}
+
 pub spec fn is_withdrawn_share(share: Share, passages: [Passage]) -> Bool {
   share.whole == passages.sum(passage => passage.words)
     and share.part
@@ -83,12 +112,17 @@ pub spec fn is_withdrawn_share(share: Share, passages: [Passage]) -> Bool {
 }
 
 pub fn Recut.new(take map: PassageMap) -> Recut fails MapError {
+  claim succeeds == is_sound(old map)
   claim if succeeds { result.map == old map }
 
   check_ids(map)
   by_fate = map.passages.group_by(passage => passage.fate)
   var episodes = List<Episode>()
-  for listing in map.episodes {
+  for at, listing in map.episodes {
+    invariant every earlier in map.episodes[..at] {
+      1 <= new_words(earlier, map.passages) <= Int.max_value()
+    }
+
     episodes.push(Episode.of(listing, by_fate.get(:moved_to(listing.id)) else []))
   }
 
@@ -101,9 +135,8 @@ pub fn Recut.new(take map: PassageMap) -> Recut fails MapError {
 }
 
 fn check_ids(map: PassageMap) {
-  claim if succeeds {
-    every passage in map.passages { has_a_place(passage, map.episodes) }
-  }
+  claim succeeds
+    == (repeats_no_id(map) and every passage in map.passages { has_a_place(passage, map.episodes) })
 
   var listed = Set<NewId>()
   for at, listing in map.episodes {
@@ -124,6 +157,10 @@ fn check_ids(map: PassageMap) {
 }
 
 fn Episode.of(listing: Listing, passages: [Passage]) -> Episode {
+  spec length = listing.added_words + passages.sum(passage => passage.words)
+
+  claim succeeds == (1 <= length <= Int.max_value())
+
   words = count_words(passages).checked_add(listing.added_words) else fail MapError.too_many_words
 
   // Everyone would own all of an empty episode, and so be granted it.
@@ -132,6 +169,7 @@ fn Episode.of(listing: Listing, passages: [Passage]) -> Episode {
 }
 
 fn withdrawn_share(passages: [Passage]) -> Share {
+  claim succeeds == (passages.sum(passage => passage.words) <= Int.max_value())
   claim if succeeds { is_withdrawn_share(result, passages) }
 
   whole = count_words(passages)
@@ -143,6 +181,7 @@ fn withdrawn_share(passages: [Passage]) -> Share {
 }
 
 fn count_words(passages: [Passage]) -> Words {
+  claim succeeds == (passages.sum(passage => passage.words) <= Int.max_value())
   claim if succeeds { result == passages.sum(passage => passage.words) }
 
   var total: Words = 0
