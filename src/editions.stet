@@ -88,7 +88,7 @@ pub spec fn repeats_no_id(map: PassageMap) -> Bool {
     }
 }
 
-spec fn new_words(listing: Listing, passages: [Passage]) -> Int {
+pub spec fn new_words(listing: Listing, passages: [Passage]) -> Int {
   moved = passages.filter(passage => passage.fate == :moved_to(listing.id))
   listing.added_words + moved.sum(passage => passage.words)
 }

@@ -114,6 +114,23 @@ fn model_standing(
   }
 }
 
+fn model_can_read(
+  passage: Passage,
+  moment: Moment,
+  map: PassageMap,
+  purchases: [Purchase],
+  policy: Policy,
+) -> Bool {
+  listing =
+    map.episodes.first_where(listed => passage.fate == :moved_to(listed.id)) else return false
+  if model_standing(listing, map, purchases, policy).outcome is :granted { return true }
+  tenure = model_tenure(passage, purchases, policy) else return false
+  match tenure {
+    :owned => true
+    :rented_until(end) => moment < end
+  }
+}
+
 fn model_refund(purchase: Purchase, map: PassageMap, policy: Policy) -> Refund? {
   if purchase.tenure is :rented_until(end) and end <= policy.effective_at { return none }
   words = words_of(map.passages.filter(passage => passage.from == purchase.episode))
@@ -152,10 +169,16 @@ test "statements agree with the model" (
 
   for reader in [ReaderId("ann"), ReaderId("bo")] {
     own = purchases.filter(purchase => purchase.reader == reader)
-    expect conversion.statement(reader) == Statement {
+    statement = conversion.statement(reader)
+    expect statement == Statement {
       reader,
       episodes: map.episodes.map(listing => model_standing(listing, map, own, policy)),
       refunds: own.filter_map(purchase => model_refund(purchase, map, policy)),
+    }
+
+    for moment in [day(1), day(2), day(3) - 1us, day(3), day(4) - 1us, day(4), day(255)] {
+      expect map.passages.filter(passage => statement.can_read(passage, moment))
+        == map.passages.filter(passage => model_can_read(passage, moment, map, own, policy))
     }
   }
 }

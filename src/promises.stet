@@ -1,8 +1,76 @@
 // What a reader is promised, in terms of their purchase records, the map and their statement.
 
-import ./conversion { Conversion }
-import ./editions { Passage }
+import ./conversion { Conversion, Statement }
+import ./editions { Listing, Passage, new_words }
 import ./purchases { ReaderId, owns, rents }
+
+spec fn owned_words(conversion: Conversion, reader: ReaderId, listing: Listing) -> Int {
+  purchases = conversion.purchases_of(reader)
+  conversion.recut.map.passages
+    .filter(passage => passage.fate == :moved_to(listing.id))
+    .sum(passage => if owns(purchases, conversion.policy, passage.from) {
+      passage.words
+    } else {
+      0
+    })
+}
+
+// Whether the reader owns the policy's share of a new episode.
+spec fn owns_enough(conversion: Conversion, reader: ReaderId, listing: Listing) -> Bool {
+  100 * owned_words(conversion, reader, listing)
+    >= conversion.policy.grant_at_percent * new_words(listing, conversion.recut.map.passages)
+}
+
+pub proof fn grants_follow_the_policy(conversion: Conversion, reader: ReaderId, at: Size) {
+  require at < conversion.recut.map.episodes.size
+
+  spec listing = conversion.recut.map.episodes[at]
+  spec standing = conversion.statement(reader).episodes[at]
+
+  claim standing.episode == listing.id
+  claim standing.words == new_words(listing, conversion.recut.map.passages)
+  claim standing.owned_words == owned_words(conversion, reader, listing)
+  claim (standing.outcome is :granted) == owns_enough(conversion, reader, listing)
+}
+
+// What a store is told when it asks about a passage of the new episode at `at`, whether it asks the
+// statement or that episode's standing. A moment before the recut gets the recut's answer.
+pub proof fn just_what_is_held_or_granted_can_be_read(
+  conversion: Conversion,
+  reader: ReaderId,
+  at: Size,
+  passage: Passage,
+  moment: Moment,
+) {
+  require at < conversion.recut.map.episodes.size
+
+  spec listing = conversion.recut.map.episodes[at]
+  spec purchases = conversion.purchases_of(reader)
+  spec is_entitled = owns(purchases, conversion.policy, passage.from)
+    or rents(purchases, passage.from, max(moment, conversion.policy.effective_at))
+    or owns_enough(conversion, reader, listing)
+
+  require conversion.recut.map.passages.has(passage), passage.fate == :moved_to(listing.id)
+
+  claim conversion.statement(reader).episodes[at].can_read(passage.id, moment) == is_entitled
+  claim conversion.statement(reader).can_read(passage, moment) == is_entitled
+
+  grants_follow_the_policy(conversion, reader, at)
+  prove conversion.recut.episodes[at].passages.has(passage)
+  prove every other in conversion.recut.episodes[at].passages {
+    if other.id == passage.id { other == passage }
+  }
+
+  prove every other, standing in conversion.statement(reader).episodes {
+    if standing.episode == listing.id { other == at }
+  }
+}
+
+pub proof fn withdrawn_text_cannot_be_read(statement: Statement, passage: Passage, moment: Moment) {
+  require passage.fate is :withdrawn
+
+  claim not statement.can_read(passage, moment)
+}
 
 // A passage that's still published can be read for as long as it was bought or rented for.
 pub proof fn access_is_kept(

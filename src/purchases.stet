@@ -49,6 +49,9 @@ pub spec fn are_holdings_of(holdings: Holdings, purchases: [Purchase], policy: P
   (every episode: OldId {
     (holdings.get(episode) is some(:owned)) == owns(purchases, policy, episode)
   })
+    and (every _, tenure in holdings {
+      if tenure is :rented_until(end) { end > policy.effective_at }
+    })
     and every episode: OldId, moment: Moment {
       if moment >= policy.effective_at and not owns(purchases, policy, episode) {
         (holdings.get(episode) is some(:rented_until(end)) and moment < end)
