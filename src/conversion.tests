@@ -24,6 +24,18 @@ test "a reader keeps what they bought, and what they rented until the rental end
   expect readable(statement, day(20)) == ["storm", "wreck"]
 }
 
+test "a rental beside a purchase still ends, unless the purchase alone earns a grant" {
+  purchases = [purchase("p1", "1", :owned), purchase("p2", "2", :rented_until(day(20)))]
+
+  // Ann owns between 28% and 29% of B, and rents the rest.
+  quoted = converted(purchases, Policy { ..plain_policy(), grant_at_percent: 29 }).statement("ann")
+  expect readable(quoted, day(20) - 1us) == ["storm", "wreck", "island"]
+  expect readable(quoted, day(20)) == ["storm", "wreck"]
+
+  granted = converted(purchases, Policy { ..plain_policy(), grant_at_percent: 28 }).statement("ann")
+  expect readable(granted, day(20)) == ["storm", "wreck", "island"]
+}
+
 test "an episode that was bought twice is owned once" {
   statement = converted([purchase("p1", "1", :owned), purchase("p2", "1", :owned)]).statement("ann")
   expect statement.episodes.map(standing => standing.owned_words) == [600, 400, 0, 0]

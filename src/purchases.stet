@@ -60,13 +60,21 @@ pub spec fn are_holdings_of(holdings: Holdings, purchases: [Purchase], policy: P
     }
 }
 
+spec fn are_on_record(holdings: Holdings, purchases: [Purchase]) -> Bool {
+  every episode, tenure in holdings {
+    any purchase in purchases { purchase.episode == episode and purchase.tenure == tenure }
+  }
+}
+
 // The purchases are one reader's, in any order.
 pub fn holdings_of(purchases: [Purchase], policy: Policy) -> Holdings {
   claim are_holdings_of(result, purchases, policy)
+  claim if policy.rentals is :keep { are_on_record(result, purchases) }
 
   var holdings = Holdings()
   for at, purchase in purchases {
     invariant are_holdings_of(holdings, purchases[..at], policy)
+    invariant if policy.rentals is :keep { are_on_record(holdings, purchases[..at]) }
 
     if not purchase.tenure.lasts_past(policy.effective_at) { continue }
     tenure: Tenure = if policy.rentals is :upgrade { :owned } else { purchase.tenure }
