@@ -55,6 +55,10 @@ pub fn refund_for(spent: Payment, withdrawn: Share, rounding: Rounding) -> Payme
   claim is_rounded_share(result.promotional, spent.promotional, withdrawn, :down)
     or is_rounded_share(result.promotional, spent.promotional, withdrawn, :up)
 
+  // The paid coins are rounded up only if the total is, and the promotional ones were too.
+  claim is_rounded_share(result.paid, spent.paid, withdrawn, :down)
+    or (rounding is :up and is_rounded_share(result.promotional, spent.promotional, withdrawn, :up))
+
   total = rounded_share(i128(spent.paid) + spent.promotional, withdrawn, rounding)
   least_paid = rounded_share(spent.paid, withdrawn, :down)
   promotional = min(total - least_paid, rounded_share(spent.promotional, withdrawn, :up))

@@ -25,6 +25,17 @@ pub type Conversion {
     }
   }
 
+  // No two readers have a purchase with the same id.
+  claim every reader, purchases in @by_reader {
+    every other, others in @by_reader {
+      reader == other or every purchase in purchases { not has_id(others, purchase.id) }
+    }
+  }
+
+pub spec fn has_id(purchases: [Purchase], id: PurchaseId) -> Bool {
+  any purchase in purchases { purchase.id == id }
+}
+
 pub spec fn have_different_ids(purchases: [Purchase]) -> Bool {
   every later in 0..purchases.size {
     every earlier in 0..later { purchases[earlier].id != purchases[later].id }

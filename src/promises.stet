@@ -1,8 +1,10 @@
 // What a reader is promised, in terms of their purchase records, the map and their statement.
 
+import ./coins { refund_for }
 import ./conversion { Conversion, Statement }
-import ./editions { Listing, OldId, Passage, new_words }
+import ./editions { Listing, OldId, Passage, is_withdrawn_share, new_words }
 import ./purchases { ReaderId, owns, rents }
+import ./refunds { refund_of }
 
 spec fn owned_words(conversion: Conversion, reader: ReaderId, listing: Listing) -> Int {
   purchases = conversion.purchases_of(reader)
@@ -231,6 +233,48 @@ pub proof fn only_renting_leaves_nothing(
   claim not conversion.statement(reader).can_read(passage, moment)
 }
 
+// A purchase that lost text is refunded, by the share of its episode that the map withdraws.
+pub proof fn withdrawn_text_is_refunded(conversion: Conversion, reader: ReaderId, at: Size) {
+  require at < conversion.purchases_of(reader).size
+
+  spec purchase = conversion.purchases_of(reader)[at]
+  spec passages = conversion.recut.map.passages.filter(passage => passage.from == purchase.episode)
+  spec has_ended = purchase.tenure is :rented_until(end) and end <= conversion.policy.effective_at
+  spec refunds = conversion.statement(reader).refunds
+
+  claim (any refund in refunds { refund.purchase == purchase.id })
+    == (not has_ended and any passage in passages { passage.fate is :withdrawn })
+  claim every refund in refunds {
+    if refund.purchase == purchase.id {
+      is_withdrawn_share(refund.withdrawn, passages)
+        and refund.coins
+          == refund_for(purchase.spent, refund.withdrawn, conversion.policy.refund_rounding)
+    }
+  }
+
+  spec share = conversion.recut.withdrawn_shares[purchase.episode]
+  spec due = refund_of(purchase, conversion.recut, conversion.policy)
+  prove is_withdrawn_share(share, passages)
+  prove (share.part > 0) == any passage in passages { passage.fate is :withdrawn } by {
+    some_words_are_withdrawn(passages)
+  }
+
+  prove every other in conversion.purchases_of(reader) {
+    if other.id == purchase.id { other == purchase }
+  }
+
+  prove every refund in refunds {
+    if refund.purchase == purchase.id { due == refund }
+  }
+
+  prove if due is some(refund) { refunds.has(refund) }
+}
+
+proof fn some_words_are_withdrawn(passages: [Passage]) {
+  claim (passages.sum(passage => if passage.fate is :withdrawn { passage.words } else { 0 }) > 0)
+    == any passage in passages { passage.fate is :withdrawn }
+}
+
 // Every refund is of one of the reader's own purchases, and within what that cost in each kind of
 // coin.
 pub proof fn refunds_were_spent(conversion: Conversion, reader: ReaderId) {
@@ -250,4 +294,16 @@ pub proof fn nothing_is_refunded_twice(conversion: Conversion, reader: ReaderId)
   claim every later in 0..refunds.size {
     every earlier in 0..later { refunds[earlier].purchase != refunds[later].purchase }
   }
+}
+
+// Nor is a purchase refunded to two readers.
+pub proof fn no_refund_is_shared(conversion: Conversion, reader: ReaderId, other: ReaderId) {
+  require reader != other
+
+  claim every refund in conversion.statement(reader).refunds {
+    every others in conversion.statement(other).refunds { refund.purchase != others.purchase }
+  }
+
+  refunds_were_spent(conversion, reader)
+  refunds_were_spent(conversion, other)
 }
