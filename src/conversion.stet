@@ -24,6 +24,12 @@ pub type Conversion {
         and @recut.withdrawn_shares.has(purchase.episode)
     }
   }
+  claim every _, purchases in @by_reader { not purchases.is_empty() }
+
+  // No id is taken unless some reader has that purchase, or a new one could be refused.
+  claim every id in @recorded_ids {
+    any _, purchases in @by_reader { has_id(purchases, id) }
+  }
 
   // No two readers have a purchase with the same id.
   claim every reader, purchases in @by_reader {
@@ -65,7 +71,14 @@ pub fn Conversion.new(take recut: Recut, policy: Policy) -> Conversion {
 }
 
 // The readers who have a purchase, in the order in which they were first recorded.
-pub fn Conversion.readers(self) -> List<ReaderId> { @by_reader.keys() }
+pub fn Conversion.readers(self) -> List<ReaderId> {
+  // A reader who was left out would lose their refunds, and one listed twice would get them twice.
+  claim every reader: ReaderId {
+    result.count_of(reader) == if @purchases_of(reader).is_empty() { 0 } else { 1 }
+  }
+
+  @by_reader.keys()
+}
 
 pub fn Conversion.purchases_of(self, reader: ReaderId) -> [Purchase] {
   @by_reader.get(reader) else []
@@ -74,8 +87,10 @@ pub fn Conversion.purchases_of(self, reader: ReaderId) -> [Purchase] {
 // A repeated record would be refunded twice, and one for an episode that the map doesn't know
 // would be lost, so both are refused.
 pub fn Conversion.record(edit self, purchase: Purchase) fails PurchaseError {
-  claim succeeds
-    == (not (old @recorded_ids).has(purchase.id) and @recut.withdrawn_shares.has(purchase.episode))
+  spec is_repeated = any reader: ReaderId { has_id((old self).purchases_of(reader), purchase.id) }
+  spec is_in_map = any passage in (old @recut).map.passages { passage.from == purchase.episode }
+
+  claim succeeds == (is_in_map and not is_repeated)
   claim if fails { identical(self, old self) }
   claim identical(@recut, old @recut) and @policy == old @policy
 
@@ -86,6 +101,13 @@ pub fn Conversion.record(edit self, purchase: Purchase) fails PurchaseError {
 
   claim every other: ReaderId {
     other == purchase.reader or @purchases_of(other) == (old self).purchases_of(other)
+  }
+
+  // A new reader goes at the end of the list.
+  claim if succeeds {
+    @readers()
+      == (old self).readers()
+        + if (old self).purchases_of(purchase.reader).is_empty() { [purchase.reader] } else { [] }
   }
 
   if @recorded_ids.has(purchase.id) { fail PurchaseError.repeated_purchase(purchase.id) }

@@ -307,3 +307,14 @@ pub proof fn no_refund_is_shared(conversion: Conversion, reader: ReaderId, other
   refunds_were_spent(conversion, reader)
   refunds_were_spent(conversion, other)
 }
+
+pub proof fn other_readers_make_no_difference(
+  first: Conversion,
+  second: Conversion,
+  reader: ReaderId,
+) {
+  require identical(first.recut, second.recut), first.policy == second.policy
+  require first.purchases_of(reader) == second.purchases_of(reader)
+
+  claim first.statement(reader) == second.statement(reader)
+}
