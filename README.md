@@ -19,7 +19,7 @@ It prints a statement for each reader, as a line of JSON. Here is Ann's, laid ou
        {"purchase": "p3", "withdrawn": {"part": 250, "whole": 1000},
         "coins": {"paid": 2, "promotional": 1}}]}
 
-`kept` is what she may read of an episode without paying its quote. The command exits with 1 for a mistake in the input, with 2 for a wrong argument or a file that it can't read, and with 3 if output was lost. It prints no statement until all of the input has been accepted.
+`kept` is what she may read of an episode without paying its quote. The command exits with 1 for a mistake in the input, with 2 for a wrong argument or a file that it can't read, and with 3 if statements couldn't be written, as on a full disk. If they go to a pipe that's been closed, as by `| head`, it stops quietly with 141. It prints no statement until all of the input has been accepted.
 
 ## The inputs
 example/ has one of each.
