@@ -1,5 +1,6 @@
 // These tests run the real main on a simulated machine.
 import server/scenarios { CommandResult, run_command, write_file }
+import ./conversion { Statement }
 
 const example_map: [u8] = embed "../example/map.json"
 const example_policy: [u8] = embed "../example/policy.json"
@@ -40,6 +41,37 @@ test "one reader can be asked for, even one with no purchases" with scenarios {
   })
 }
 
+test "readers come in order of first appearance, and their ids are compared exactly"
+    with scenarios {
+  readers = ["bo", "ann", "Ann", "ann ", "", "ann", "bo"]
+  var input = ""
+  for at, reader in readers {
+    input.add(bought.replace(`"p"`, "\"{at}\"").replace("ann", reader) + "\n")
+  }
+
+  with_example(() => {
+    statements =
+      run_command("map policy", input).stdout.lines().map(line => json.decode<Statement>(line))
+    expect statements.map(statement => (statement.reader, statement.refunds.size))
+      == [("bo", 2), ("ann", 2), ("Ann", 1), ("ann ", 1), ("", 1)]
+  })
+}
+
+test "a rental's end is printed as the same moment, and never a later one" with scenarios {
+  (given, printed) = each(
+    ("2027-02-03T00:00:00+09:00", "2027-02-02T15:00:00.000Z"),
+    ("2027-02-01T00:00:00.000001Z", "2027-02-01T00:00:00.000001Z"),
+    ("2027-02-03T00:00:00.9999999Z", "2027-02-03T00:00:00.999999Z"),
+    ("9999-12-31T23:59:59Z", "9999-12-31T23:59:59.000Z"),
+  )
+
+  with_example(() => {
+    rented = bought.replace(`"owned"`, `{"rented_until":"END"}`.replace("END", given))
+    expect run_command("map policy", input: rented).stdout
+      .contains(`[{"passage":"sail","tenure":{"rented_until":"END"}}]`.replace("END", printed))
+  })
+}
+
 test "each choice in the policy's file is followed" with scenarios {
   with_example(() => {
     rented = bought.replace(`"owned"`, `{"rented_until":"2027-02-03T00:00:00Z"}`)
@@ -73,13 +105,21 @@ test "a bad purchase is reported with its line, and no statement is printed" wit
       "the map has no passage from old episode C",
     ),
     (bought.replace(`"tenure":"owned",`, ""), `"tenure": is needed`),
+    (
+      bought.replace(`"tenure"`, `"tenure":{"rented_until":"2027-02-03T00:00:00Z"},"tenure"`),
+      `"tenure": appears twice`,
+    ),
+    (bought.replace(`,"promotional":0`, ""), `"spent.promotional": is needed`),
+    (bought.replace(`"id"`, `"until":1,"id"`), "line 1: the name at column 2 isn't allowed here"),
     (bought.replace(":3", ":1.5"), `"spent.paid": must be a whole number`),
     (bought.replace(":3", ":-1"), `"spent.paid": must be at least 0`),
   )
 
   with_example(() => {
-    expect run_command("map policy", input: "{bought}\n\n{second}\n")
-      == refusal("line 3 of the purchases: {message}")
+    expect run_command(
+      each("map policy", "map policy --reader bo"),
+      input: "{bought}\n\n{second}\n",
+    ) == refusal("line 3 of the purchases: {message}")
   })
 }
 
@@ -88,6 +128,14 @@ test "a bad map is refused" with scenarios {
     (`"id": "wreck"`, `"id": "storm"`, "passage storm is listed twice"),
     (`"moved_to": "A"`, `"moved_to": "Z"`, "passage storm moves to Z, which isn't a new episode"),
     (`, "fate": "withdrawn"`, "", `"passages[3].fate": is needed`),
+    (`"id": "B"`, `"id": "A"`, "new episode A is listed twice"),
+    (`"moved_to": "A"`, `"moved_to": "B"`, "new episode A has no text"),
+    ("600", "9223372036854775807", "an episode has more words than a 64-bit number can count"),
+    (
+      "added_words",
+      "added_word",
+      `"episodes[2]": line 12: added_word isn't allowed here. Did you mean added_words?`,
+    ),
     ("600", "0", `"passages[0].words": must be at least 1`),
   )
 
@@ -111,7 +159,7 @@ test "a policy with a misspelled choice, or that grants everything, is refused" 
 
 test "a missing file or argument exits with 2" with scenarios {
   with_example(() => {
-    expect run_command("map policy x")
+    expect run_command(each("x policy purchases", "map x purchases", "map policy x"))
       == CommandResult { exit_code: 2, stderr: "recut: \"x\": no such file or folder\n" }
     expect run_command("map").exit_code == 2
   })
