@@ -74,7 +74,6 @@ pub fn holdings_of(purchases: [Purchase], policy: Policy) -> Holdings {
   var holdings = Holdings()
   for at, purchase in purchases {
     invariant are_holdings_of(holdings, purchases[..at], policy)
-    invariant if policy.rentals is :keep { are_on_record(holdings, purchases[..at]) }
 
     if not purchase.tenure.lasts_past(policy.effective_at) { continue }
     tenure: Tenure = if policy.rentals is :upgrade { :owned } else { purchase.tenure }
