@@ -157,6 +157,18 @@ test "a policy with a misspelled choice, or that grants everything, is refused" 
   })
 }
 
+// A default would give text away for nothing, revive ended rentals or shrink a refund.
+test "a price, the recut's moment and the paid coins can't be left out" with scenarios {
+  with_example(() => {
+    expect run_command("map policy", input: bought.replace(`"paid":3,`, ""))
+      == refusal(`line 1 of the purchases: "spent.paid": is needed`)
+    write_file("policy", `{}`)
+    expect run_command("map policy purchases") == refusal(`the policy: "effective_at": is needed`)
+    write_file("map", example_map.replace(`, "price": 6`, ""))
+    expect run_command("map policy purchases") == refusal(`the map: "episodes[0].price": is needed`)
+  })
+}
+
 test "a missing file or argument exits with 2" with scenarios {
   with_example(() => {
     expect run_command(each("x policy purchases", "map x purchases", "map policy x"))

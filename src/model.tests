@@ -153,17 +153,7 @@ fn model_refund(purchase: Purchase, map: PassageMap, policy: Policy) -> Refund? 
   }
 }
 
-test "statements agree with the model" (
-  drawn_passages: List<DrawnPassage>,
-  drawn_listings: [DrawnListing; 3],
-  drawn_purchases: List<DrawnPurchase>,
-  grant_at_percent: Percent,
-  rentals: Rentals,
-  refund_rounding: Rounding,
-) {
-  map = map_from(drawn_passages, drawn_listings)
-  purchases = purchases_from(drawn_purchases, map)
-  policy = Policy { effective_at: day(recut_day), grant_at_percent, rentals, refund_rounding }
+fn compare_with_model(map: PassageMap, purchases: [Purchase], policy: Policy) {
   var conversion = Conversion(Recut(map), policy)
   for purchase in purchases { conversion.record(purchase) }
 
@@ -181,4 +171,48 @@ test "statements agree with the model" (
         == map.passages.filter(passage => model_can_read(passage, moment, map, own, policy))
     }
   }
+}
+
+test "statements agree with the model" (
+  drawn_passages: List<DrawnPassage>,
+  drawn_listings: [DrawnListing; 3],
+  drawn_purchases: List<DrawnPurchase>,
+  grant_at_percent: Percent,
+  rentals: Rentals,
+  refund_rounding: Rounding,
+) {
+  map = map_from(drawn_passages, drawn_listings)
+  purchases = purchases_from(drawn_purchases, map)
+  policy = Policy { effective_at: day(recut_day), grant_at_percent, rentals, refund_rounding }
+  compare_with_model(map, purchases, policy)
+}
+
+// Generated readers seldom own one part of an episode and rent another, so try every such mix.
+test "every mix of buying and renting a merged episode agrees with the model" {
+  map = map_from(
+    [
+      DrawnPassage { extra_words: 4, from: :first, to: :first },
+      DrawnPassage { extra_words: 2, from: :second, to: :first },
+      DrawnPassage { extra_words: 1, from: :third, to: :first },
+      DrawnPassage { extra_words: 1, from: :third, to: none },
+    ],
+    [DrawnListing { price: 7, added_words: 0 }; 3],
+  )
+
+  // The last purchase may be of any old episode, so one may go unbought or be bought twice.
+  drawn_purchases = [u8(0), 1, each(u8(0), 1, 2)].map(passage => DrawnPurchase {
+    is_anns: true,
+    passage,
+    ends: each(none, recut_day, 3, 4),
+    paid: 3,
+    promotional: 1,
+  })
+
+  policy = Policy {
+    effective_at: day(recut_day),
+    grant_at_percent: each(50, 51, 100),
+    rentals: each(Rentals.all),
+  }
+
+  compare_with_model(map, purchases_from(drawn_purchases, map), policy)
 }
