@@ -16,11 +16,13 @@
 
 ## Other rules
 - Rented words don't lower a quote, and a renter isn't lent an episode's other passages, however few they are.
+- A grant that owned words earn is of the whole episode and has no end, even for a passage in it that the reader had rented.
 - A quote of 0 coins isn't a grant.
 - A passage is in at most one new episode. A map that repeats a passage or a new episode, moves a passage to an unlisted episode, or has a new episode with no text, is refused.
 - A purchase whose id was already recorded is refused, and so is one of an old episode that isn't in the map.
 - Two purchases of one episode are each refunded. Of two rentals, the later end counts.
-- A rental has ended at the very moment of its `rented_until`.
+- A rental has ended at the very moment of its `rented_until`. Times are rounded down to a microsecond.
+- Asked about a moment before the recut, `can_read` answers as it would at the recut.
 - A refund's total is rounded once. If the fractions of paid and promotional coins make only one coin between them, it's promotional.
 - A refund that rounds down to no coins is still listed. Every run lists the same refunds, so a store should pay each purchase's id once.
 - Ids are compared exactly. Old and new episodes may share a name without being related.

@@ -48,16 +48,27 @@ Add this folder to your project with `stet add DIR publisher/recut`, and write `
 
 ## What's proved
 These hold for every map, policy and purchase that the library accepts. Most are stated in src/promises.stet and src/coins.stet.
-- A reader can read each passage that they bought and that's still published, and each one that they rented until the rental ends. Of an episode that isn't granted, they keep nothing else.
+- `can_read` says yes to a passage of the map exactly when it's still published and the reader owns it, is still renting it, or is granted its episode. A quote's `kept` gives the same answer.
 - An episode is granted exactly when the reader owns the policy's share of its words. Otherwise its quote is the list price of the words that they don't own, rounded down, so owned text is never charged for.
-- Unless the policy upgrades rentals, rented words don't count as owned, and a reader who only rented can read nothing once the rentals end.
-- Each purchase that lost text has just one refund in its reader's statement, unless it's a rental that had ended. The refund is the withdrawn share of what was spent, rounded as the policy says. Each kind of coin is less than one coin from its exact share, and never more than was spent of that kind.
+- Unless the policy upgrades rentals, a reader has the same owned words, grants and prices as if they had rented nothing, whatever they also bought. Once a passage's rentals end, they can read it only if they could have without renting. Each tenure in `kept` is one from their own records of that passage.
+- A `Policy` that gives only its moment grants at 100%, keeps rentals as rentals and rounds refunds down.
+- Each purchase that lost text has just one refund in its reader's statement, and none in anyone else's, unless it's a rental that had ended. No other purchase has one. The refund is the withdrawn share of what was spent, rounded as the policy says. Each kind of coin is less than one coin from its exact share, and never more than was spent of that kind.
 - Spending promotional coins as well never adds to the paid coins that come back.
-- Recording a purchase changes no other reader's purchases, and a statement is worked out from its own reader's alone.
+- Recording a purchase changes no other reader's purchases, and a statement is worked out from its own reader's alone. `readers()` lists everyone who has a purchase once, in order of first appearance, and nobody else.
+- A purchase is refused only if its id was already recorded or its episode isn't in the map, and then nothing changes. A map is refused only if it repeats an id, moves a passage to an unlisted episode, or has an episode that's empty or too long to count in 64 bits. Each of those is always refused.
+
+The proofs stop at the library's values, so they don't cover JSON or the command. They say nothing of a call that runs out of memory. They take `can_read`'s passage to be one of the map's: `Statement.can_read` believes the `fate` that it's given, and `Standing.can_read` of a granted episode says yes to any id, so ask it only about that episode's passages.
+
+## What's checked at run time
+- That an old episode has some words, which only a bug could make false. It's the one `panic` in the code.
+- That the count of lines in the purchases fits in 64 bits.
+- The ranges of the numbers that come in, such as that coins aren't negative.
 
 ## What's only tested
-- Which maps are accepted, the list of readers, reading and writing JSON, and the command's messages and exit codes.
-- Whole statements are compared with a slow model that follows each word.
+- Reading and writing JSON, including which fields may be left out and what they then mean.
+- Which error a refusal gives, and the command's messages and exit codes. test/lost_output.sh tries a full disk and a closed pipe.
+- That the command records every purchase and prints every statement.
+- The order of the passages in `kept`. Whole statements, and `can_read`'s answers, are compared with a slow model that follows each word.
 - Size: test/long_serial.sh converts 2.25 million purchases by 3,000 readers into 1,200 episodes. That takes about 4 seconds and 600 MB, since all the purchases are held in memory.
 
 The library never sees the text, so it can't tell if the map leaves out a passage or miscounts its words.
