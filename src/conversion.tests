@@ -36,6 +36,17 @@ test "a rental beside a purchase still ends, unless the purchase alone earns a g
   expect readable(granted, day(20)) == ["storm", "wreck", "island"]
 }
 
+test "a granted episode unlocks neither another episode's passages nor withdrawn ones" {
+  statement = converted([purchase("p1", "1", :owned)]).statement("ann")
+  unlocked = statement.episodes.map(
+    standing => serial().passages
+      .filter(passage => standing.can_read(passage.id, day(10)))
+      .map(passage => passage.id)
+  )
+
+  expect unlocked == [["storm"], ["wreck"], [], []]
+}
+
 test "an episode that was bought twice is owned once" {
   statement = converted([purchase("p1", "1", :owned), purchase("p2", "1", :owned)]).statement("ann")
   expect statement.episodes.map(standing => standing.owned_words) == [600, 400, 0, 0]
