@@ -5,6 +5,7 @@ import ./conversion { Conversion, Statement }
 import ./editions { Listing, OldId, Passage, is_withdrawn_share, new_words }
 import ./purchases { ReaderId, owns, rents }
 import ./refunds { refund_of }
+import ./standings { Standing }
 
 spec fn owned_words(conversion: Conversion, reader: ReaderId, listing: Listing) -> Int {
   purchases = conversion.purchases_of(reader)
@@ -66,6 +67,15 @@ pub proof fn just_what_is_held_or_granted_can_be_read(
   prove every other, standing in conversion.statement(reader).episodes {
     if standing.episode == listing.id { other == at }
   }
+}
+
+// Whichever standing a store asks, it unlocks no text that's withdrawn or in another episode.
+pub proof fn a_standing_unlocks_only_its_own_episode(
+  standing: Standing,
+  passage: Passage,
+  moment: Moment,
+) {
+  claim if standing.can_read(passage.id, moment) { passage.fate == :moved_to(standing.episode) }
 }
 
 pub proof fn withdrawn_text_cannot_be_read(statement: Statement, passage: Passage, moment: Moment) {
