@@ -44,11 +44,11 @@ Add this folder to your project with `stet add DIR publisher/recut`, and write `
     for purchase in purchases { conversion.record(purchase) }    // This may fail with a PurchaseError.
     statement = conversion.statement("ann")
 
-`conversion.readers()` lists the readers, and `statement.can_read(passage, moment)` says whether one may read a passage.
+`conversion.readers()` lists the readers, and `statement.can_read(passage, moment)` says whether one may read a passage of the map. Each standing in `statement.episodes` has the same method, for its own episode.
 
 ## What's proved
 These hold for every map, policy and purchase that the library accepts. Most are stated in src/promises.stet and src/coins.stet.
-- `can_read` says yes to a passage of the map exactly when it's still published and the reader owns it, is still renting it, or is granted its episode. A quote's `kept` gives the same answer.
+- `can_read` says yes to a passage of the map exactly when it's still published and the reader owns it, is still renting it, or is granted its episode. A quote's `kept` gives the same answer. So does the standing of the passage's episode, and every other standing says no.
 - An episode is granted exactly when the reader owns the policy's share of its words. Otherwise its quote is the list price of the words that they don't own, rounded down, so owned text is never charged for.
 - Unless the policy upgrades rentals, a reader has the same owned words, grants and prices as if they had rented nothing, whatever they also bought. Once a passage's rentals end, they can read it only if they could have without renting. Each tenure in `kept` is one from their own records of that passage.
 - A `Policy` that gives only its moment grants at 100%, keeps rentals as rentals and rounds refunds down.
@@ -57,7 +57,7 @@ These hold for every map, policy and purchase that the library accepts. Most are
 - Recording a purchase changes no other reader's purchases, and a statement is worked out from its own reader's alone. `readers()` lists everyone who has a purchase once, in order of first appearance, and nobody else.
 - A purchase is refused only if its id was already recorded or its episode isn't in the map, and then nothing changes. A map is refused only if it repeats an id, moves a passage to an unlisted episode, or has an episode that's empty or too long to count in 64 bits. Each of those is always refused.
 
-The proofs stop at the library's values, so they don't cover JSON or the command. They say nothing of a call that runs out of memory. They take `can_read`'s passage to be one of the map's: `Statement.can_read` believes the `fate` that it's given, and `Standing.can_read` of a granted episode says yes to any id, so ask it only about that episode's passages.
+The proofs stop at the library's values, so they don't cover JSON or the command. They say nothing of a call that runs out of memory. They take `can_read`'s passage to be one of the map's, since it believes the `fate` that it's given.
 
 ## What's checked at run time
 - That an old episode has some words, which only a bug could make false. It's the one `panic` in the code.

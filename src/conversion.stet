@@ -141,6 +141,5 @@ pub fn Conversion.statement(self, reader: ReaderId) -> Statement {
 
 // Whether the reader may read one of the map's passages in the new edition, without paying more.
 pub fn Statement.can_read(self, passage: Passage, moment: Moment) -> Bool {
-  :moved_to(id) = passage.fate else return false
-  @episodes.any(standing => standing.episode == id and standing.can_read(passage.id, moment))
+  @episodes.any(standing => standing.can_read(passage, moment))
 }

@@ -40,7 +40,7 @@ test "a granted episode unlocks neither another episode's passages nor withdrawn
   statement = converted([purchase("p1", "1", :owned)]).statement("ann")
   unlocked = statement.episodes.map(
     standing => serial().passages
-      .filter(passage => standing.can_read(passage.id, day(10)))
+      .filter(passage => standing.can_read(passage, day(10)))
       .map(passage => passage.id)
   )
 

@@ -55,7 +55,7 @@ pub proof fn just_what_is_held_or_granted_can_be_read(
 
   require conversion.recut.map.passages.has(passage), passage.fate == :moved_to(listing.id)
 
-  claim conversion.statement(reader).episodes[at].can_read(passage.id, moment) == is_entitled
+  claim conversion.statement(reader).episodes[at].can_read(passage, moment) == is_entitled
   claim conversion.statement(reader).can_read(passage, moment) == is_entitled
 
   grants_follow_the_policy(conversion, reader, at)
@@ -75,7 +75,7 @@ pub proof fn a_standing_unlocks_only_its_own_episode(
   passage: Passage,
   moment: Moment,
 ) {
-  claim if standing.can_read(passage.id, moment) { passage.fate == :moved_to(standing.episode) }
+  claim if standing.can_read(passage, moment) { passage.fate == :moved_to(standing.episode) }
 }
 
 pub proof fn withdrawn_text_cannot_be_read(statement: Statement, passage: Passage, moment: Moment) {
@@ -102,7 +102,7 @@ pub proof fn access_is_kept(
   if passage.fate is :moved_to(id)
       and conversion.recut.map.episodes.find_where(listing => listing.id == id) is some(at) {
     prove conversion.recut.episodes[at].passages.has(passage)
-    prove conversion.statement(reader).episodes[at].can_read(passage.id, moment)
+    prove conversion.statement(reader).episodes[at].can_read(passage, moment)
   }
 }
 

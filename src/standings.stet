@@ -15,12 +15,13 @@ pub type Outcome = granted | quoted(Quote)
 pub data Quote { price: Coins, kept: List<Kept> }
 pub data Kept { passage: PassageId, tenure: Tenure }
 
-// Whether the reader may read a passage of this episode at that moment.
-pub fn Standing.can_read(self, passage: PassageId, moment: Moment) -> Bool {
+// Whether one of the map's passages is in this episode, and the reader may read it at that moment.
+pub fn Standing.can_read(self, passage: Passage, moment: Moment) -> Bool {
+  if passage.fate != :moved_to(@episode) { return false }
   match @outcome {
     :granted => true
     :quoted(quote) =>
-      quote.kept.any(kept => kept.passage == passage and kept.tenure.lasts_past(moment))
+      quote.kept.any(kept => kept.passage == passage.id and kept.tenure.lasts_past(moment))
   }
 }
 
