@@ -123,6 +123,13 @@ test "a bad purchase is reported with its line, and no statement is printed" wit
   })
 }
 
+test "a misspelled field in a purchase isn't blamed on line 1" with scenarios {
+  with_example(() => {
+    expect run_command("map policy", input: "\n\n{bought.replace("paid", "payd")}\n")
+      == refusal(`line 3 of the purchases: "spent": payd isn't allowed here. Did you mean paid?`)
+  })
+}
+
 test "a bad map is refused" with scenarios {
   (right, wrong, message) = each(
     (`"id": "wreck"`, `"id": "storm"`, "passage storm is listed twice"),
