@@ -130,6 +130,18 @@ test "a misspelled field in a purchase isn't blamed on line 1" with scenarios {
   })
 }
 
+test "wherever a purchase is damaged, just its own line is named" with scenarios {
+  // With empty ids, the record has no byte that it can do without.
+  whole = bought.replace(`"p"`, `""`).replace("ann", "")
+  at = each(0..whole.size)
+  with_example(() => {
+    result = run_command("map policy", input: "{bought}\n\n{whole[..at]}{whole[at + 1..]}\n")
+    expect result.exit_code == 1 and result.stdout == ""
+    expect result.stderr.starts_with("recut: line 3 of the purchases: ")
+    expect result.stderr.count("line") == 1
+  })
+}
+
 test "a bad map is refused" with scenarios {
   (right, wrong, message) = each(
     (`"id": "wreck"`, `"id": "storm"`, "passage storm is listed twice"),
