@@ -6,7 +6,7 @@ import cli
 import io
 import json
 import system
-import ./conversion { Conversion }
+import ./conversion { Conversion, PurchaseError }
 import ./editions { PassageMap, Recut }
 import ./policy { Policy }
 import ./purchases { Purchase, ReaderId }
@@ -48,7 +48,13 @@ fn record_purchases(edit conversion: Conversion, file: cli.File?) {
     line_number += 1
     if line.trim().is_empty() { return }
     conversion.record(json.decode_strict<Purchase>(line)) catch e {
-      fail Mistake { place: "line {line_number} of the purchases", message: "{e}" }
+      message = match e {
+        // The JSON reader sees one record at a time, so it takes each to be line 1.
+        json.Error(unreadable) => "{unreadable}".replace("line 1: ", "")
+        PurchaseError(refused) => "{refused}"
+      }
+
+      fail Mistake { place: "line {line_number} of the purchases", message }
     }
   })
 }

@@ -110,7 +110,7 @@ test "a bad purchase is reported with its line, and no statement is printed" wit
       `"tenure": appears twice`,
     ),
     (bought.replace(`,"promotional":0`, ""), `"spent.promotional": is needed`),
-    (bought.replace(`"id"`, `"until":1,"id"`), "line 1: the name at column 2 isn't allowed here"),
+    (bought.replace(`"id"`, `"until":1,"id"`), "the name at column 2 isn't allowed here"),
     (bought.replace(":3", ":1.5"), `"spent.paid": must be a whole number`),
     (bought.replace(":3", ":-1"), `"spent.paid": must be at least 0`),
   )
