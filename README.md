@@ -56,8 +56,9 @@ These hold for every map, policy and purchase that the library accepts. Most are
 - Spending promotional coins as well never adds to the paid coins that come back.
 - Recording a purchase changes no other reader's purchases, and a statement is worked out from its own reader's alone. `readers()` lists everyone who has a purchase once, in order of first appearance, and nobody else.
 - A purchase is refused only if its id was already recorded or its episode isn't in the map, and then nothing changes. A map is refused only if it repeats an id, moves a passage to an unlisted episode, or has an episode that's empty or too long to count in 64 bits. Each of those is always refused.
+- A statement that's written as JSON reads back in Stet as the same statement. The function that prints for the command, if it succeeds, has printed the statement of each reader that it was given, in order, and nothing else.
 
-The proofs stop at the library's values, so they don't cover JSON or the command. They say nothing of a call that runs out of memory. They take `can_read`'s passage to be one of the map's, since it believes the `fate` that it's given.
+The proofs don't cover how the command reads its input or chooses its readers. They say nothing of a call that runs out of memory. They take `can_read`'s passage to be one of the map's, since it believes the `fate` that it's given.
 
 ## What's checked at run time
 - That an old episode has some words, which only a bug could make false. It's the one `panic` in the code.
@@ -65,9 +66,9 @@ The proofs stop at the library's values, so they don't cover JSON or the command
 - The ranges of the numbers that come in, such as that coins aren't negative.
 
 ## What's only tested
-- Reading and writing JSON, including which fields may be left out and what they then mean.
+- Reading the inputs' JSON, including which fields may be left out and what they then mean, and the names and layout of a statement's JSON.
 - Which error a refusal gives, and the command's messages and exit codes. test/lost_output.sh tries a full disk and a closed pipe.
-- That the command records every purchase and prints every statement.
+- That the command records every purchase and asks for every reader's statement.
 - The order of the passages in `kept`. Whole statements, and `can_read`'s answers, are compared with a slow model that follows each word.
 - Size: test/long_serial.sh converts 2.25 million purchases by 3,000 readers into 1,200 episodes. That takes about 4 seconds and 600 MB, since all the purchases are held in memory.
 

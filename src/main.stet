@@ -66,6 +66,12 @@ fn read_conversion(options: Options) -> Conversion {
 }
 
 fn print_statements(conversion: Conversion, readers: [ReaderId]) {
+  // No statement is left out, or printed twice.
+  claim if succeeds {
+    io.printed()
+      == readers.flat_map(reader => "{json.encode(conversion.statement(reader))}\n".bytes)
+  }
+
   io.with_stdout(
     add => for reader in readers {
       add(json.encode(conversion.statement(reader)))

@@ -1,5 +1,6 @@
 // What a reader is promised, in terms of their purchase records, the map and their statement.
 
+import json
 import ./coins { refund_for }
 import ./conversion { Conversion, Statement }
 import ./editions { Listing, OldId, Passage, is_withdrawn_share, new_words }
@@ -327,4 +328,9 @@ pub proof fn other_readers_make_no_difference(
   require first.purchases_of(reader) == second.purchases_of(reader)
 
   claim first.statement(reader) == second.statement(reader)
+}
+
+// A store that's sent a statement as JSON reads back the same access, prices and refunds.
+pub proof fn json_loses_nothing(statement: Statement) {
+  claim json.try_decode<Statement>(json.encode(statement)) == statement
 }
