@@ -68,7 +68,7 @@ The proofs don't cover how the command reads its input or chooses its readers. T
 ## What's only tested
 - Reading the inputs' JSON, including which fields may be left out and what they then mean, and the names and layout of a statement's JSON.
 - Which error a refusal gives, and the command's messages and exit codes. test/lost_output.sh tries a full disk and a closed pipe.
-- That the command records every purchase and asks for every reader's statement.
+- That the command records every purchase and asks for every reader's statement. Its output is compared with the library's on generated purchases and policies.
 - The order of the passages in `kept`. Whole statements, and `can_read`'s answers, are compared with a slow model that follows each word.
 - Size: test/long_serial.sh converts 2.25 million purchases by 3,000 readers into 1,200 episodes. That takes about 4 seconds and 600 MB, since all the purchases are held in memory.
 

@@ -1,6 +1,7 @@
 // These tests run the real main on a simulated machine.
 import server/scenarios { CommandResult, run_command, write_file }
 import ./conversion { Statement }
+import ./purchases { PurchaseId }
 
 const example_map: [u8] = embed "../example/map.json"
 const example_policy: [u8] = embed "../example/policy.json"
@@ -57,12 +58,39 @@ test "readers come in order of first appearance, and their ids are compared exac
   })
 }
 
+test "the command gives the library's statements, whatever the ids, times and coins" (
+  drawn_purchases: List<Purchase>,
+  policy: Policy,
+) with scenarios {
+  map = json.decode<PassageMap>(example_map)
+  var conversion = Conversion(Recut(map), policy), input = ""
+  for at, drawn in drawn_purchases {
+    purchase = Purchase {
+      ..drawn,
+      id: PurchaseId("{at} {drawn.id}"),
+      episode: map.passages[drawn.spent.paid % map.passages.size].from,
+    }
+
+    conversion.record(purchase)
+    input.add("{json.encode(purchase)}\n")
+  }
+
+  with_example(() => {
+    write_file("policy", json.encode(policy))
+    result = run_command("map policy", input)
+    expect result.exit_code == 0
+    expect result.stdout.lines().map(line => json.decode_strict<Statement>(line))
+      == conversion.readers().map(reader => conversion.statement(reader))
+  })
+}
+
 test "a rental's end is printed as the same moment, and never a later one" with scenarios {
   (given, printed) = each(
     ("2027-02-03T00:00:00+09:00", "2027-02-02T15:00:00.000Z"),
     ("2027-02-01T00:00:00.000001Z", "2027-02-01T00:00:00.000001Z"),
     ("2027-02-03T00:00:00.9999999Z", "2027-02-03T00:00:00.999999Z"),
     ("9999-12-31T23:59:59Z", "9999-12-31T23:59:59.000Z"),
+    ("9999-12-31T23:59:59-08:00", "+010000-01-01T07:59:59.000Z"),
   )
 
   with_example(() => {
