@@ -72,4 +72,4 @@ The proofs don't cover how the command reads its input or chooses its readers. T
 - The order of the passages in `kept`. Whole statements, and `can_read`'s answers, are compared with a slow model that follows each word.
 - Size: test/long_serial.sh converts 2.25 million purchases by 3,000 readers into 1,200 episodes. That takes about 4 seconds and 600 MB, since all the purchases are held in memory.
 
-The library never sees the text, so it can't tell if the map leaves out a passage or miscounts its words.
+The library never sees the text, so it can't tell if the map leaves out a passage or miscounts its words. Nor can the command tell that the purchases were cut off at the end of a line, which would quote readers for text that they own. So if they come through a pipe, check that the program that wrote them succeeded.
