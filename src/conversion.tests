@@ -1,5 +1,6 @@
-import ./editions { PassageId }
-import ./sample { day, plain_policy, purchase, serial }
+import ./coins { Rounding }
+import ./editions { Listing, PassageId, PassageMap }
+import ./sample { day, passage, plain_policy, purchase, serial }
 
 fn converted(purchases: [Purchase], policy: Policy = plain_policy()) -> Conversion {
   var conversion = Conversion(Recut(serial()), policy)
@@ -85,4 +86,18 @@ test "each purchase of a withdrawn episode has its own refund" {
 
   expect statement.refunds.map(refund => (refund.purchase, refund.coins.paid))
     == [("p1", 5), ("p3", 0)]
+}
+
+test "a tenth of 9 paid coins and 1 promotional comes back as one of each, or as none" {
+  map = PassageMap {
+    passages: [passage("cut", 100, "1", :withdrawn), passage("rest", 900, "1", :moved_to("A"))],
+    episodes: [Listing { id: "A", price: 9 }],
+  }
+
+  (refund_rounding, coins) = each((Rounding.up, 1), (Rounding.down, 0))
+  var conversion = Conversion(Recut(map), Policy { ..plain_policy(), refund_rounding })
+  conversion.record(purchase("p1", "1", :owned, paid: 9, promotional: 1))
+  expect conversion.statement("ann").refunds
+      .map(refund => (refund.coins.paid, refund.coins.promotional))
+    == [(coins, coins)]
 }
