@@ -9,6 +9,16 @@ pub type Words = Int where it >= 0
 pub data Payment { paid: Coins, promotional: Coins }
 pub type Rounding = down | up
 
+// These let a claim be made once for both kinds.
+pub type Kind = paid | promotional
+
+pub spec fn coins_in(payment: Payment, kind: Kind) -> Coins {
+  match kind {
+    :paid => payment.paid
+    :promotional => payment.promotional
+  }
+}
+
 // Some of an episode's words, such as those that a reader owns.
 pub data Share { part: Words, whole: Words } where part <= whole and whole > 0
 

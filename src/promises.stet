@@ -1,10 +1,10 @@
 // What a reader is promised, in terms of their purchase records, the map and their statement.
 
 import json
-import ./coins { refund_for }
+import ./coins { Kind, coins_in, refund_for }
 import ./conversion { Conversion, Statement }
 import ./editions { Listing, OldId, Passage, is_withdrawn_share, new_words }
-import ./purchases { ReaderId, owns, rents }
+import ./purchases { Purchase, ReaderId, owns, rents }
 import ./refunds { refund_of }
 import ./standings { Standing }
 
@@ -297,6 +297,29 @@ pub proof fn refunds_were_spent(conversion: Conversion, reader: ReaderId) {
         and refund.coins.promotional <= purchase.spent.promotional
     }
   }
+}
+
+// Whether these are the same purchases, apart from what they spent in the other kind of coin.
+spec fn spend_alike(first: [Purchase], second: [Purchase], kind: Kind) -> Bool {
+  first.size == second.size and every at, purchase in first {
+    purchase.episode == second[at].episode
+      and purchase.tenure == second[at].tenure
+      and coins_in(purchase.spent, kind) == coins_in(second[at].spent, kind)
+  }
+}
+
+// What a reader spent in one kind of coin never changes what they get back in the other.
+pub proof fn kinds_of_coin_are_kept_apart(
+  first: Conversion,
+  second: Conversion,
+  reader: ReaderId,
+  kind: Kind,
+) {
+  require identical(first.recut, second.recut), first.policy == second.policy
+  require spend_alike(first.purchases_of(reader), second.purchases_of(reader), kind)
+
+  claim first.statement(reader).refunds.map(refund => coins_in(refund.coins, kind))
+    == second.statement(reader).refunds.map(refund => coins_in(refund.coins, kind))
 }
 
 pub proof fn nothing_is_refunded_twice(conversion: Conversion, reader: ReaderId) {
