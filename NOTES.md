@@ -6,7 +6,6 @@
 - **Can a reader be charged less than one coin?** Here they can't, and rounding up would charge for text that they own. So quotes always round down, and may be 0.
 - **Can a serial be recut twice?** A purchase record names one whole old episode, so the parts of episodes that one recut leaves a reader with can't be fed into another.
 - **Should refunds be rounded for each purchase, or for each reader?** Here it's each purchase, so the fractions add up. If a tenth of 100 episodes is withdrawn, a reader who spent 9 paid coins on each gets nothing by default, where one rounding would give 90. With `"up"`, one who spent 1 coin on each gets all 100 back.
-- **May a fraction of a paid coin come back as promotional?** Here it may, since the other way round is forbidden. A tenth of 9 paid coins and 1 promotional one is refunded as 1 promotional coin and no paid one, even with `"up"`. Rounding each kind by itself would keep them apart, and give up to one coin less with `"down"`, or one more with `"up"`.
 - **Should a grant below 100% include text that's only rented?** Here it does, since a reader who rented nothing gets that text too. Leaving it out would put the renter behind that reader.
 - **Should `can_read` look the passage up?** Here it takes a `Passage` and believes its `fate`, so that a saved statement can answer without the conversion. A passage from another draft of the map can get a wrong yes or no. Asking by id would rule that out, but each statement would have to list its granted passages, or the store would have to keep the conversion.
 - **How should a rental that ends after the year 9999 be printed?** A store may write "forever" as `9999-12-31T23:59:59-08:00`. Here that's printed exactly, as `+010000-01-01T07:59:59.000Z`, which isn't RFC 3339, and Python's `datetime` can't read it. It could be refused, or cut to the end of 9999.
@@ -16,7 +15,7 @@
 2. I never pay again for text that I own.
 3. My rental never becomes ownership, and never lasts longer, unless the policy says that rentals are upgraded.
 4. I get back the withdrawn share of what I spent, in whole coins, once, and never more than I spent.
-5. Promotional coins never turn into paid ones.
+5. Promotional coins never turn into paid ones. What I spent in one kind of coin never changes what I get back in the other.
 6. What I get depends on my own purchases, and on nobody else's.
 
 ## Other rules
@@ -28,7 +27,6 @@
 - Two purchases of one episode are each refunded. Of two rentals, the later end counts.
 - A rental has ended at the very moment of its `rented_until`. Times are rounded down to a microsecond.
 - Asked about a moment before the recut, `can_read` answers as it would at the recut.
-- A refund's total is rounded once. If the fractions of paid and promotional coins make only one coin between them, it's promotional.
 - A refund that rounds down to no coins is still listed. Every run lists the same refunds, so a store should pay each purchase's id once.
 - Ids are compared exactly. Old and new episodes may share a name without being related.
 - Statements come in the order in which their readers first appear. `--reader` with someone who bought nothing gives list prices. If `--reader` is given twice, the last one counts.

@@ -52,8 +52,8 @@ These hold for every map, policy and purchase that the library accepts. Most are
 - An episode is granted exactly when the reader owns the policy's share of its words. Otherwise its quote is the list price of the words that they don't own, rounded down, so owned text is never charged for.
 - Unless the policy upgrades rentals, a reader has the same owned words, grants and prices as if they had rented nothing, whatever they also bought. Once a passage's rentals end, they can read it only if they could have without renting. Each tenure in `kept` is one from their own records of that passage.
 - A `Policy` that gives only its moment grants at 100%, keeps rentals as rentals and rounds refunds down.
-- Each purchase that lost text has just one refund in its reader's statement, and none in anyone else's, unless it's a rental that had ended. No other purchase has one. The refund is the withdrawn share of what was spent, rounded as the policy says. Each kind of coin is less than one coin from its exact share, and never more than was spent of that kind.
-- Spending promotional coins as well never adds to the paid coins that come back.
+- Each purchase that lost text has just one refund in its reader's statement, and none in anyone else's, unless it's a rental that had ended. No other purchase has one. In each kind of coin, the refund is the withdrawn share of what was spent, rounded as the policy says, and never more than was spent.
+- What a reader spent in one kind of coin never changes what they get back in the other.
 - Recording a purchase changes no other reader's purchases, and a statement is worked out from its own reader's alone. `readers()` lists everyone who has a purchase once, in order of first appearance, and nobody else.
 - A purchase is refused only if its id was already recorded or its episode isn't in the map, and then nothing changes. A map is refused only if it repeats an id, moves a passage to an unlisted episode, or has an episode that's empty or too long to count in 64 bits. Each of those is always refused.
 - A statement that's written as JSON reads back in Stet as the same statement. The function that prints for the command, if it succeeds, has printed the statement of each reader that it was given, in order, and nothing else.

@@ -49,52 +49,27 @@ pub spec fn is_rounded_share(rounded: Int, coins: Int, share: Share, rounding: R
   }
 }
 
-// What to give back of `spent` when a share of what it bought is withdrawn. The total is rounded
-// just once, so that a reader who mixed both kinds of coin gets as many as one who didn't. If the
-// fractions of the two kinds make only one coin between them, it's a promotional one.
+// What to give back of `spent` when a share of what it bought is withdrawn. Each kind of coin is
+// rounded by itself.
 pub fn refund_for(spent: Payment, withdrawn: Share, rounding: Rounding) -> Payment {
-  spec total_spent = spent.paid + spent.promotional
-
-  claim is_rounded_share(result.paid + result.promotional, total_spent, withdrawn, rounding)
+  claim is_rounded_share(result.paid, spent.paid, withdrawn, rounding)
+  claim is_rounded_share(result.promotional, spent.promotional, withdrawn, rounding)
   claim result.paid <= spent.paid and result.promotional <= spent.promotional
   claim if withdrawn.part == withdrawn.whole { result == spent }
 
-  // Each kind is less than a coin away from its own exact share.
-  claim is_rounded_share(result.paid, spent.paid, withdrawn, :down)
-    or is_rounded_share(result.paid, spent.paid, withdrawn, :up)
-  claim is_rounded_share(result.promotional, spent.promotional, withdrawn, :down)
-    or is_rounded_share(result.promotional, spent.promotional, withdrawn, :up)
-
-  // The paid coins are rounded up only if the total is, and the promotional ones were too.
-  claim is_rounded_share(result.paid, spent.paid, withdrawn, :down)
-    or (rounding is :up and is_rounded_share(result.promotional, spent.promotional, withdrawn, :up))
-
-  total = rounded_share(i128(spent.paid) + spent.promotional, withdrawn, rounding)
-  least_paid = rounded_share(spent.paid, withdrawn, :down)
-  promotional = min(total - least_paid, rounded_share(spent.promotional, withdrawn, :up))
-  Payment { paid: Int(total - promotional), promotional: Int(promotional) }
+  Payment {
+    paid: rounded_share(spent.paid, withdrawn, rounding),
+    promotional: rounded_share(spent.promotional, withdrawn, rounding),
+  }
 }
 
-// Spending promotional coins as well never gets a reader more paid coins back.
-pub proof fn promotional_coins_never_add_paid_ones(
-  spent: Payment,
-  withdrawn: Share,
-  rounding: Rounding,
-) {
-  claim refund_for(spent, withdrawn, rounding).paid
-    <= refund_for(Payment { paid: spent.paid, promotional: 0 }, withdrawn, rounding).paid
-}
-
-// This is wider than an Int, since the two kinds of coin together may not fit in one.
-fn rounded_share(coins: i128, share: Share, rounding: Rounding) -> i128 {
-  require 0 <= coins < 1 << 64
-
+fn rounded_share(coins: Coins, share: Share, rounding: Rounding) -> Coins {
   claim is_rounded_share(result, coins, share, rounding)
-  claim 0 <= result <= coins
+  claim result <= coins
 
-  exact = coins * share.part
+  exact = i128(coins) * share.part
   match rounding {
-    :down => exact / share.whole
-    :up => (exact + share.whole - 1) / share.whole
+    :down => Int(exact / share.whole)
+    :up => Int((exact + share.whole - 1) / share.whole)
   }
 }

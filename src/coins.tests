@@ -36,9 +36,11 @@ test "a refund is rounded the way that it's asked to be" {
   expect refunded(0, 3, 50, :up) == (0, 2)
 }
 
-test "a coin that's made of both kinds is promotional" {
-  expect refunded(1, 1, 50, each(Rounding.all)) == (0, 1)
-  expect refunded(1, 9, 10, each(Rounding.all)) == (0, 1)
+test "each kind of coin is rounded by itself" {
+  expect refunded(1, 1, 50, :down) == (0, 0)
+  expect refunded(1, 1, 50, :up) == (1, 1)
+  expect refunded(1, 9, 10, :down) == (0, 0)
+  expect refunded(1, 9, 10, :up) == (1, 1)
   expect refunded(1, 1, 60, :up) == (1, 1)
 }
 

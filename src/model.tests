@@ -137,15 +137,8 @@ fn model_refund(purchase: Purchase, map: PassageMap, policy: Policy) -> Refund? 
   gone = words.count(word => word.fate is :withdrawn)
   if gone == 0 { return none }
 
-  // Each kind gets its whole coins. Of those that are still due, a promotional one comes first.
-  spent = purchase.spent
-  due = model_share(spent.paid + spent.promotional, gone, words.size, policy.refund_rounding)
-  var paid = model_share(spent.paid, gone, words.size, :down)
-  var promotional = model_share(spent.promotional, gone, words.size, :down)
-  while paid + promotional < due {
-    if promotional * words.size < spent.promotional * gone { promotional += 1 } else { paid += 1 }
-  }
-
+  paid = model_share(purchase.spent.paid, gone, words.size, policy.refund_rounding)
+  promotional = model_share(purchase.spent.promotional, gone, words.size, policy.refund_rounding)
   Refund {
     purchase: purchase.id,
     withdrawn: Share { part: gone, whole: words.size },
