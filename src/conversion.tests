@@ -1,9 +1,13 @@
-import ./coins { Rounding }
+import ./coins { Coins, Rounding, Share }
 import ./editions { Listing, PassageId, PassageMap }
 import ./sample { day, passage, plain_policy, purchase, serial }
 
-fn converted(purchases: [Purchase], policy: Policy = plain_policy()) -> Conversion {
-  var conversion = Conversion(Recut(serial()), policy)
+fn converted(
+  purchases: [Purchase],
+  policy: Policy = plain_policy(),
+  map: PassageMap = serial(),
+) -> Conversion {
+  var conversion = Conversion(Recut(map), policy)
   for record in purchases { conversion.record(record) }
   conversion
 }
@@ -88,16 +92,81 @@ test "each purchase of a withdrawn episode has its own refund" {
     == [("p1", 5), ("p3", 0)]
 }
 
-test "a tenth of 9 paid coins and 1 promotional comes back as one of each, or as none" {
-  map = PassageMap {
-    passages: [passage("cut", 100, "1", :withdrawn), passage("rest", 900, "1", :moved_to("A"))],
-    episodes: [Listing { id: "A", price: 9 }],
+// Old episodes 1, 2 and so on, which lose these shares of their words.
+fn serial_losing(shares: [Share]) -> PassageMap {
+  var passages = List<Passage>()
+  for at, share in shares {
+    from = OldId("{at + 1}")
+    passages.push(passage(PassageId("cut {from}"), share.part, from, :withdrawn))
+    passages.push(passage(PassageId("rest {from}"), share.whole - share.part, from, :moved_to("A")))
   }
 
-  (refund_rounding, coins) = each((Rounding.up, 1), (Rounding.down, 0))
-  var conversion = Conversion(Recut(map), Policy { ..plain_policy(), refund_rounding })
-  conversion.record(purchase("p1", "1", :owned, paid: 9, promotional: 1))
-  expect conversion.statement("ann").refunds
-      .map(refund => (refund.coins.paid, refund.coins.promotional))
-    == [(coins, coins)]
+  PassageMap { passages, episodes: [Listing { id: "A", price: 9 }] }
+}
+
+// A hundred old episodes, which each lose a tenth.
+fn trimmed_serial() -> PassageMap {
+  serial_losing(List.filled(100, Share { part: 100, whole: 1000 }))
+}
+
+// Ann buys each of the first `count` old episodes, with paid coins alone.
+fn buying_each(count: Size, paid: Coins) -> List<Purchase> {
+  List.filled_by(count, at => purchase(PurchaseId("p{at}"), OldId("{at + 1}"), :owned, paid, 0))
+}
+
+// The paid and the promotional coins in each of Ann's refunds.
+fn refunded(map: PassageMap, purchases: [Purchase], refund_rounding: Rounding) -> List<(Int, Int)> {
+  converted(purchases, Policy { ..plain_policy(), refund_rounding }, map)
+    .statement("ann").refunds
+    .map(refund => (Int(refund.coins.paid), Int(refund.coins.promotional)))
+}
+
+fn all_paid(amounts: [Int]) -> List<(Int, Int)> { amounts.map(paid => (paid, 0)) }
+
+test "a tenth of 9 paid coins and 1 promotional comes back as one of each, or as none" {
+  first = purchase("p1", "1", :owned, paid: 9, promotional: 1)
+  expect refunded(trimmed_serial(), [first], :up) == [(1, 1)]
+  expect refunded(trimmed_serial(), [first], :down) == [(0, 0)]
+
+  // A later purchase completes a coin of each kind, and leaves the first refund as it was.
+  second = purchase("p2", "2", :owned, paid: 1, promotional: 9)
+  expect refunded(trimmed_serial(), [first, second], :down) == [(0, 0), (1, 1)]
+}
+
+test "a tenth of 100 nine-coin episodes is 90 coins, even when rounding down" {
+  expect refunded(trimmed_serial(), buying_each(100, paid: 9), :down)
+    == all_paid(List.filled_by(100, at => if at % 10 == 0 { 0 } else { 1 }))
+}
+
+test "a tenth of 100 one-coin episodes is 10 coins, even when rounding up" {
+  expect refunded(trimmed_serial(), buying_each(100, paid: 1), :up)
+    == all_paid(List.filled_by(100, at => if at % 10 == 0 { 1 } else { 0 }))
+}
+
+test "a running total leaves out ended rentals and other readers" {
+  purchases = [
+    purchase("p1", "1", :owned, paid: 5, promotional: 0),
+    Purchase { ..purchase("p2", "1", :owned, paid: 5, promotional: 0), reader: "bo" },
+    purchase("p3", "2", :rented_until(day(10)), paid: 9, promotional: 0),
+    purchase("p4", "3", :rented_until(day(12)), paid: 5, promotional: 0),
+  ]
+
+  conversion = converted(purchases, map: trimmed_serial())
+  expect conversion.statement("ann").refunds.map(refund => (refund.purchase, refund.coins.paid))
+    == [("p1", 0), ("p4", 1)]
+  expect conversion.statement("bo").refunds.map(refund => (refund.purchase, refund.coins.paid))
+    == [("p2", 0)]
+}
+
+test "a half, a third and a sixth make one coin" {
+  map = serial_losing([2, 3, 6].map(whole => Share { part: 1, whole }))
+  expect refunded(map, buying_each(3, paid: 1), :down) == all_paid([0, 0, 1])
+  expect refunded(map, buying_each(3, paid: 1), :up) == all_paid([1, 0, 0])
+}
+
+test "a running total may outgrow 64 bits" {
+  purchases =
+    ["p1", "p2", "p3"].map(id => purchase(PurchaseId(id), "1", :owned, Int.max_value(), 0))
+  expect refunded(serial_losing([Share { part: 1, whole: 2 }]), purchases, :down)
+    == all_paid([4611686018427387903, 4611686018427387904, 4611686018427387903])
 }
