@@ -131,19 +131,39 @@ fn model_can_read(
   }
 }
 
-fn model_refund(purchase: Purchase, map: PassageMap, policy: Policy) -> Refund? {
-  if purchase.tenure is :rented_until(end) and end <= policy.effective_at { return none }
-  words = words_of(map.passages.filter(passage => passage.from == purchase.episode))
-  gone = words.count(word => word.fate is :withdrawn)
-  if gone == 0 { return none }
+fn old_words(episode: OldId, map: PassageMap) -> List<Passage> {
+  words_of(map.passages.filter(passage => passage.from == episode))
+}
 
-  paid = model_share(purchase.spent.paid, gone, words.size, policy.refund_rounding)
-  promotional = model_share(purchase.spent.promotional, gone, words.size, policy.refund_rounding)
-  Refund {
-    purchase: purchase.id,
-    withdrawn: Share { part: gone, whole: words.size },
-    coins: Payment { paid, promotional },
+fn model_refunds(purchases: [Purchase], map: PassageMap, policy: Policy) -> List<Refund> {
+  // Each coin is cut into so many crumbs that every exact share is a whole number of them.
+  var crumbs = 1
+  for episode in Three.all { crumbs *= max(1, old_words(OldId(episode.name), map).size) }
+
+  var refunds = List<Refund>(), paid_crumbs = 0, promotional_crumbs = 0
+  for purchase in purchases {
+    if purchase.tenure is :rented_until(end) and end <= policy.effective_at { continue }
+    words = old_words(purchase.episode, map)
+    gone = words.count(word => word.fate is :withdrawn)
+    if gone == 0 { continue }
+
+    paid_crumbs += purchase.spent.paid * crumbs * gone / words.size
+    promotional_crumbs += purchase.spent.promotional * crumbs * gone / words.size
+    coins = Payment {
+      paid: model_share(paid_crumbs, 1, crumbs, policy.refund_rounding)
+        - refunds.sum(refund => refund.coins.paid),
+      promotional: model_share(promotional_crumbs, 1, crumbs, policy.refund_rounding)
+        - refunds.sum(refund => refund.coins.promotional),
+    }
+
+    refunds.push(Refund {
+      purchase: purchase.id,
+      withdrawn: Share { part: gone, whole: words.size },
+      coins,
+    })
   }
+
+  refunds
 }
 
 fn compare_with_model(map: PassageMap, purchases: [Purchase], policy: Policy) {
@@ -156,7 +176,7 @@ fn compare_with_model(map: PassageMap, purchases: [Purchase], policy: Policy) {
     expect statement == Statement {
       reader,
       episodes: map.episodes.map(listing => model_standing(listing, map, own, policy)),
-      refunds: own.filter_map(purchase => model_refund(purchase, map, policy)),
+      refunds: model_refunds(own, map, policy),
     }
 
     for moment in [day(1), day(2), day(3) - 1us, day(3), day(4) - 1us, day(4), day(255)] {

@@ -4,6 +4,7 @@ import json
 import ./coins { Kind, coins_in, refund_for }
 import ./conversion { Conversion, Statement }
 import ./editions { Listing, OldId, Passage, is_withdrawn_share, new_words }
+import ./losses { Loss, exact_total, is_rounded }
 import ./purchases { Purchase, ReaderId, owns, rents }
 import ./refunds { refund_of }
 import ./standings { Standing }
@@ -284,6 +285,34 @@ pub proof fn withdrawn_text_is_refunded(conversion: Conversion, reader: ReaderId
 proof fn some_words_are_withdrawn(passages: [Passage]) {
   claim (passages.sum(passage => if passage.fate is :withdrawn { passage.words } else { 0 }) > 0)
     == any passage in passages { passage.fate is :withdrawn }
+}
+
+// What the reader lost in one kind of coin, for each purchase that lost text and hadn't ended.
+spec fn losses_of(conversion: Conversion, reader: ReaderId, kind: Kind) -> [Loss] {
+  shares = conversion.recut.withdrawn_shares
+  conversion.purchases_of(reader)
+    .filter(
+      purchase => shares[purchase.episode].part > 0
+        and not (purchase.tenure is :rented_until(end) and end <= conversion.policy.effective_at)
+    )
+    .map(purchase => Loss {
+      spent: coins_in(purchase.spent, kind),
+      withdrawn: shares[purchase.episode],
+    })
+}
+
+// In each kind of coin, a reader's refunds add up to their exact withdrawn share, rounded just
+// once. So do the first few of them, which settles each refund's amount.
+pub proof fn refunds_are_rounded_once(conversion: Conversion, reader: ReaderId, kind: Kind) {
+  spec refunds = conversion.statement(reader).refunds.map(refund => coins_in(refund.coins, kind))
+  spec losses = losses_of(conversion, reader, kind)
+  spec rounding = conversion.policy.refund_rounding
+
+  claim refunds.size == losses.size
+  claim is_rounded(refunds.sum(), exact_total(losses), rounding)
+  claim every count in 0..=losses.size {
+    is_rounded(refunds[..count].sum(), exact_total(losses[..count]), rounding)
+  }
 }
 
 // Every refund is of one of the reader's own purchases, and within what that cost in each kind of
