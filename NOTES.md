@@ -5,7 +5,6 @@
 - **Is a rental refunded for withdrawn text?** Here a rental that's running at the recut is refunded as a purchase is, however little time it has left. One that has ended gets nothing.
 - **Can a reader be charged less than one coin?** Here they can't, and rounding up would charge for text that they own. So quotes always round down, and may be 0.
 - **Can a serial be recut twice?** A purchase record names one whole old episode, so the parts of episodes that one recut leaves a reader with can't be fed into another.
-- **Should refunds be rounded for each purchase, or for each reader?** Here it's each purchase, so the fractions add up. If a tenth of 100 episodes is withdrawn, a reader who spent 9 paid coins on each gets nothing by default, where one rounding would give 90. With `"up"`, one who spent 1 coin on each gets all 100 back.
 - **Should a grant below 100% include text that's only rented?** Here it does, since a reader who rented nothing gets that text too. Leaving it out would put the renter behind that reader.
 - **Should `can_read` look the passage up?** Here it takes a `Passage` and believes its `fate`, so that a saved statement can answer without the conversion. A passage from another draft of the map can get a wrong yes or no. Asking by id would rule that out, but each statement would have to list its granted passages, or the store would have to keep the conversion.
 - **How should a rental that ends after the year 9999 be printed?** A store may write "forever" as `9999-12-31T23:59:59-08:00`. Here that's printed exactly, as `+010000-01-01T07:59:59.000Z`, which isn't RFC 3339, and Python's `datetime` can't read it. It could be refused, or cut to the end of 9999.
@@ -14,9 +13,11 @@
 1. I can still read every passage that I bought, if it's still published. I can read a rented one until my rental ends.
 2. I never pay again for text that I own.
 3. My rental never becomes ownership, and never lasts longer, unless the policy says that rentals are upgraded.
-4. I get back the withdrawn share of what I spent, in whole coins, once, and never more than I spent.
-5. Promotional coins never turn into paid ones. What I spent in one kind of coin never changes what I get back in the other.
-6. What I get depends on my own purchases, and on nobody else's.
+4. I get back the withdrawn share of what I spent, in whole coins, once. In each kind of coin, my refunds add up to my exact withdrawn share, rounded just once, as the policy says.
+5. No refund gives back more of a kind than that purchase spent, and a wholly withdrawn purchase gets back exactly what it spent.
+6. Promotional coins never turn into paid ones. What I spent in one kind of coin never changes what I get back in the other.
+7. A purchase that's recorded later never changes an earlier refund, which the store may have paid already.
+8. What I get depends on my own purchases, and on nobody else's.
 
 ## Other rules
 - Rented words don't lower a quote, and a renter isn't lent an episode's other passages, however few they are.
@@ -27,7 +28,7 @@
 - Two purchases of one episode are each refunded. Of two rentals, the later end counts.
 - A rental has ended at the very moment of its `rented_until`. Times are rounded down to a microsecond.
 - Asked about a moment before the recut, `can_read` answers as it would at the recut.
-- A refund that rounds down to no coins is still listed. Every run lists the same refunds, so a store should pay each purchase's id once.
+- A refund of no coins is still listed. Every run lists the same refunds, so a store should pay each purchase's id once.
 - Ids are compared exactly. Old and new episodes may share a name without being related.
 - Statements come in the order in which their readers first appear. `--reader` with someone who bought nothing gives list prices. If `--reader` is given twice, the last one counts.
 - An unknown field in any input is refused. Blank lines among the purchases are skipped.

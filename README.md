@@ -35,7 +35,12 @@ example/ has one of each.
 | `effective_at` | required | When the recut happens, in RFC 3339. Rentals that have ended by then count for nothing. |
 | `grant_at_percent` | `100` | A reader who owns at least this much of an episode, from 1 to 100, is granted all of it. |
 | `rentals` | `"keep"` | With `"keep"`, rented passages can be read until the rental ends. With `"upgrade"`, running rentals become ownership. |
-| `refund_rounding` | `"down"` | Whether a refund is rounded `"down"` or `"up"` to whole coins. |
+| `refund_rounding` | `"down"` | Whether a reader's total refund, in each kind of coin, is rounded `"down"` or `"up"` to whole coins. |
+
+## Refunds
+A purchase's exact share is what it spent, times its withdrawn words, divided by its old episode's words. A reader's refunds come in the order of their purchases, with an exact running total of those shares for each kind of coin. Each refund is that total, rounded, less what the earlier refunds gave. So ten purchases of 9 coins that each lose a tenth get back 0 and then 1 nine times.
+
+A reader's total doesn't depend on the order, but which purchase gets an odd coin does. If you run it again after paying some refunds, keep the purchases in the same order, and add new ones at the end.
 
 ## The library
 Add this folder to your project with `stet add DIR publisher/recut`, and write `import publisher/recut`. recut.stet lists its types, and example/demo.stet is a whole program to start from. With a `PassageMap`, a `Policy` and some `Purchase`s:

@@ -1,4 +1,4 @@
-// The arithmetic of quotes and refunds. Text is measured in words, and money in whole coins.
+// Amounts, and the arithmetic of quotes. Text is measured in words, and money in whole coins.
 
 must not panic
 
@@ -38,38 +38,4 @@ pub proof fn owning_more_never_costs_more(list_price: Coins, less: Share, more: 
   require less.whole == more.whole, less.part <= more.part
 
   claim price_to_complete(list_price, more) <= price_to_complete(list_price, less)
-}
-
-// Whether `rounded` is the given share of `coins`, as a whole number.
-pub spec fn is_rounded_share(rounded: Int, coins: Int, share: Share, rounding: Rounding) -> Bool {
-  exact = coins * share.part
-  match rounding {
-    :down => rounded * share.whole <= exact < (rounded + 1) * share.whole
-    :up => (rounded - 1) * share.whole < exact <= rounded * share.whole
-  }
-}
-
-// What to give back of `spent` when a share of what it bought is withdrawn. Each kind of coin is
-// rounded by itself.
-pub fn refund_for(spent: Payment, withdrawn: Share, rounding: Rounding) -> Payment {
-  claim is_rounded_share(result.paid, spent.paid, withdrawn, rounding)
-  claim is_rounded_share(result.promotional, spent.promotional, withdrawn, rounding)
-  claim result.paid <= spent.paid and result.promotional <= spent.promotional
-  claim if withdrawn.part == withdrawn.whole { result == spent }
-
-  Payment {
-    paid: rounded_share(spent.paid, withdrawn, rounding),
-    promotional: rounded_share(spent.promotional, withdrawn, rounding),
-  }
-}
-
-fn rounded_share(coins: Coins, share: Share, rounding: Rounding) -> Coins {
-  claim is_rounded_share(result, coins, share, rounding)
-  claim result <= coins
-
-  exact = i128(coins) * share.part
-  match rounding {
-    :down => Int(exact / share.whole)
-    :up => Int((exact + share.whole - 1) / share.whole)
-  }
 }

@@ -5,7 +5,7 @@ import json { Json }
 import ./editions { OldId, Passage, Recut }
 import ./policy { Policy }
 import ./purchases { Purchase, PurchaseId, ReaderId, holdings_of }
-import ./refunds { Refund, refund_of }
+import ./refunds { Refund, refunds_of }
 import ./standings { Standing, standing_in }
 
 must only panic explicitly
@@ -130,12 +130,12 @@ pub fn Conversion.statement(self, reader: ReaderId) -> Statement {
       == standing_in(episode, holdings_of(purchases, @policy), @policy.grant_at_percent)
   }
 
-  claim result.refunds == purchases.filter_map(purchase => refund_of(purchase, @recut, @policy))
+  claim result.refunds == refunds_of(purchases, @recut, @policy)
 
   holdings = holdings_of(@purchases_of(reader), @policy)
   episodes =
     @recut.episodes.map(episode => standing_in(episode, holdings, @policy.grant_at_percent))
-  refunds = @purchases_of(reader).filter_map(purchase => refund_of(purchase, @recut, @policy))
+  refunds = refunds_of(@purchases_of(reader), @recut, @policy)
   Statement { reader, episodes, refunds }
 }
 

@@ -1,12 +1,11 @@
 // What a reader is promised, in terms of their purchase records, the map and their statement.
 
 import json
-import ./coins { Kind, coins_in, refund_for }
+import ./coins { Kind, coins_in }
 import ./conversion { Conversion, Statement }
 import ./editions { Listing, OldId, Passage, is_withdrawn_share, new_words }
-import ./losses { Loss, exact_total, is_rounded }
+import ./losses { Loss, are_rounded_once, exact_total, is_fair, is_rounded }
 import ./purchases { Purchase, ReaderId, owns, rents }
-import ./refunds { refund_of }
 import ./standings { Standing }
 
 spec fn owned_words(conversion: Conversion, reader: ReaderId, listing: Listing) -> Int {
@@ -257,15 +256,10 @@ pub proof fn withdrawn_text_is_refunded(conversion: Conversion, reader: ReaderId
   claim (any refund in refunds { refund.purchase == purchase.id })
     == (not has_ended and any passage in passages { passage.fate is :withdrawn })
   claim every refund in refunds {
-    if refund.purchase == purchase.id {
-      is_withdrawn_share(refund.withdrawn, passages)
-        and refund.coins
-          == refund_for(purchase.spent, refund.withdrawn, conversion.policy.refund_rounding)
-    }
+    if refund.purchase == purchase.id { is_withdrawn_share(refund.withdrawn, passages) }
   }
 
   spec share = conversion.recut.withdrawn_shares[purchase.episode]
-  spec due = refund_of(purchase, conversion.recut, conversion.policy)
   prove is_withdrawn_share(share, passages)
   prove (share.part > 0) == any passage in passages { passage.fate is :withdrawn } by {
     some_words_are_withdrawn(passages)
@@ -274,12 +268,6 @@ pub proof fn withdrawn_text_is_refunded(conversion: Conversion, reader: ReaderId
   prove every other in conversion.purchases_of(reader) {
     if other.id == purchase.id { other == purchase }
   }
-
-  prove every refund in refunds {
-    if refund.purchase == purchase.id { due == refund }
-  }
-
-  prove if due is some(refund) { refunds.has(refund) }
 }
 
 proof fn some_words_are_withdrawn(passages: [Passage]) {
@@ -308,10 +296,20 @@ pub proof fn refunds_are_rounded_once(conversion: Conversion, reader: ReaderId, 
   spec losses = losses_of(conversion, reader, kind)
   spec rounding = conversion.policy.refund_rounding
 
-  claim refunds.size == losses.size
   claim is_rounded(refunds.sum(), exact_total(losses), rounding)
-  claim every count in 0..=losses.size {
-    is_rounded(refunds[..count].sum(), exact_total(losses[..count]), rounding)
+  claim are_rounded_once(refunds, losses, rounding)
+}
+
+// Each refund is less than a coin from its own purchase's exact share. It's no more than that
+// purchase spent, and all of it if the whole episode is withdrawn.
+pub proof fn each_refund_is_fair(conversion: Conversion, reader: ReaderId, kind: Kind) {
+  claim every refund in conversion.statement(reader).refunds {
+    any purchase in conversion.purchases_of(reader) {
+      purchase.id == refund.purchase and is_fair(coins_in(refund.coins, kind), Loss {
+        spent: coins_in(purchase.spent, kind),
+        withdrawn: refund.withdrawn,
+      })
+    }
   }
 }
 

@@ -1,7 +1,7 @@
 import ./sample { day, plain_policy, purchase, serial }
 
 fn refunded(record: Purchase, policy: Policy = plain_policy()) -> Payment? {
-  refund_of(record, Recut(serial()), policy)?.coins
+  refunds_of([record], Recut(serial()), policy).first()?.coins
 }
 
 test "only withdrawn text is refunded" {
