@@ -90,13 +90,31 @@ test "a rental's end is printed as the same moment, and never a later one" with 
     ("2027-02-01T00:00:00.000001Z", "2027-02-01T00:00:00.000001Z"),
     ("2027-02-03T00:00:00.9999999Z", "2027-02-03T00:00:00.999999Z"),
     ("9999-12-31T23:59:59Z", "9999-12-31T23:59:59.000Z"),
-    ("9999-12-31T23:59:59-08:00", "+010000-01-01T07:59:59.000Z"),
+    ("9999-12-31T15:59:59-08:00", "9999-12-31T23:59:59.000Z"),
+    ("9999-12-31T23:59:59.999999Z", "9999-12-31T23:59:59.999999Z"),
+    ("9999-12-31T23:59:59.9999999Z", "9999-12-31T23:59:59.999999Z"),
   )
 
   with_example(() => {
     rented = bought.replace(`"owned"`, `{"rented_until":"END"}`.replace("END", given))
     expect run_command("map policy", input: rented).stdout
       .contains(`[{"passage":"sail","tenure":{"rented_until":"END"}}]`.replace("END", printed))
+  })
+}
+
+test "a rental that ends after 9999 in UTC is refused, and no statement is printed" with scenarios {
+  end = each(
+    "9999-12-31T16:00:00-08:00",
+    "9999-12-31T23:59:59-08:00",
+    "9999-12-31T23:59:60Z",
+    "+010000-01-01T00:00:00Z",
+  )
+
+  with_example(() => {
+    rented =
+      bought.replace(`"p"`, `"q"`).replace(`"owned"`, `{"rented_until":"END"}`.replace("END", end))
+    expect run_command("map policy", input: "{bought}\n{rented}\n")
+      == refusal("line 2 of the purchases: a rental must end by the end of 9999 in UTC")
   })
 }
 
