@@ -380,6 +380,20 @@ pub proof fn other_readers_make_no_difference(
   claim first.statement(reader) == second.statement(reader)
 }
 
+// RFC 3339 has four digits for the year. Every time in a statement is after the recut, and before
+// 10000-01-01T00:00:00Z, which is 2,932,897 days after the start of 1970.
+pub proof fn no_time_is_after_9999(conversion: Conversion, reader: ReaderId, at: Size) {
+  require at < conversion.recut.episodes.size
+
+  claim if conversion.statement(reader).episodes[at].outcome is :quoted(quote) {
+    every kept in quote.kept {
+      if kept.tenure is :rented_until(end) {
+        conversion.policy.effective_at < end < Moment.epoch() + 24h * 2_932_897
+      }
+    }
+  }
+}
+
 // A store that's sent a statement as JSON reads back the same access, prices and refunds.
 pub proof fn json_loses_nothing(statement: Statement) {
   claim json.try_decode<Statement>(json.encode(statement)) == statement
