@@ -7,7 +7,6 @@
 - **Can a serial be recut twice?** A purchase record names one whole old episode, so the parts of episodes that one recut leaves a reader with can't be fed into another.
 - **Should a grant below 100% include text that's only rented?** Here it does, since a reader who rented nothing gets that text too. Leaving it out would put the renter behind that reader.
 - **Should `can_read` look the passage up?** Here it takes a `Passage` and believes its `fate`, so that a saved statement can answer without the conversion. A passage from another draft of the map can get a wrong yes or no. Asking by id would rule that out, but each statement would have to list its granted passages, or the store would have to keep the conversion.
-- **How should a rental that ends after the year 9999 be printed?** A store may write "forever" as `9999-12-31T23:59:59-08:00`. Here that's printed exactly, as `+010000-01-01T07:59:59.000Z`, which isn't RFC 3339, and Python's `datetime` can't read it. It could be refused, or cut to the end of 9999.
 
 ## Rules that must always hold
 1. I can still read every passage that I bought, if it's still published. I can read a rented one until my rental ends.
@@ -24,7 +23,7 @@
 - A grant that owned words earn is of the whole episode and has no end, even for a passage in it that the reader had rented.
 - A quote of 0 coins isn't a grant.
 - A passage is in at most one new episode. A map that repeats a passage or a new episode, moves a passage to an unlisted episode, or has a new episode with no text, is refused.
-- A purchase whose id was already recorded is refused, and so is one of an old episode that isn't in the map.
+- A purchase whose id was already recorded is refused, and so is one of an old episode that isn't in the map. Those are reported, in that order, before a rental that ends after 9999.
 - Two purchases of one episode are each refunded. Of two rentals, the later end counts.
 - A rental has ended at the very moment of its `rented_until`. Times are rounded down to a microsecond.
 - Asked about a moment before the recut, `can_read` answers as it would at the recut.

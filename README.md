@@ -26,7 +26,7 @@ example/ has one of each.
 
 **The map** cuts all of the old text into `passages`, at the episode breaks of both editions. Each has an `id`, its `words`, the old episode that it's `from`, and a `fate`, which is `{"moved_to": NEW_EPISODE}` or `"withdrawn"`. Each of the new `episodes` has an `id`, a list `price` in coins and, if it has new text, `added_words`.
 
-**A purchase** has an `id`, a `reader`, an old `episode`, the `paid` and `promotional` coins that were `spent`, and a `tenure`, which is `"owned"` or `{"rented_until": TIME}`.
+**A purchase** has an `id`, a `reader`, an old `episode`, the `paid` and `promotional` coins that were `spent`, and a `tenure`, which is `"owned"` or `{"rented_until": TIME}`. A rental must end by the end of 9999 in UTC, since RFC 3339 can't write a later time. One that doesn't is refused under any policy, so write "forever" as `9999-12-31T23:59:59Z`, and not as `9999-12-31T23:59:59-08:00`.
 
 **The policy** has these fields:
 
@@ -60,7 +60,8 @@ These hold for every map, policy and purchase that the library accepts. Most are
 - Each purchase that lost text has just one refund in its reader's statement, and none in anyone else's, unless it's a rental that had ended. No other purchase has one. In each kind of coin, the refund is the withdrawn share of what was spent, rounded as the policy says, and never more than was spent.
 - What a reader spent in one kind of coin never changes what they get back in the other.
 - Recording a purchase changes no other reader's purchases, and a statement is worked out from its own reader's alone. `readers()` lists everyone who has a purchase once, in order of first appearance, and nobody else.
-- A purchase is refused only if its id was already recorded or its episode isn't in the map, and then nothing changes. A map is refused only if it repeats an id, moves a passage to an unlisted episode, or has an episode that's empty or too long to count in 64 bits. Each of those is always refused.
+- A purchase is refused only if its id was already recorded, its episode isn't in the map or it's a rental that ends after 9999 in UTC, and then nothing changes. A map is refused only if it repeats an id, moves a passage to an unlisted episode, or has an episode that's empty or too long to count in 64 bits. Each of those is always refused.
+- Every time in a statement is after the recut, and no later than the end of 9999 in UTC.
 - A statement that's written as JSON reads back in Stet as the same statement. The function that prints for the command, if it succeeds, has printed the statement of each reader that it was given, in order, and nothing else.
 
 The proofs don't cover how the command reads its input or chooses its readers. They say nothing of a call that runs out of memory. They take `can_read`'s passage to be one of the map's, since it believes the `fate` that it's given.

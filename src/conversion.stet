@@ -4,7 +4,7 @@
 import json { Json }
 import ./editions { OldId, Passage, Recut }
 import ./policy { Policy }
-import ./purchases { Purchase, PurchaseId, ReaderId, holdings_of }
+import ./purchases { Purchase, PurchaseId, ReaderId, Tenure, holdings_of }
 import ./refunds { Refund, refunds_of }
 import ./standings { Standing, standing_in }
 
@@ -22,6 +22,7 @@ pub type Conversion {
       purchase.reader == reader
         and @recorded_ids.has(purchase.id)
         and @recut.withdrawn_shares.has(purchase.episode)
+        and not ends_after_9999(purchase.tenure)
     }
   }
   claim every _, purchases in @by_reader { not purchases.is_empty() }
@@ -48,17 +49,26 @@ pub spec fn have_different_ids(purchases: [Purchase]) -> Bool {
   }
 }
 
+// 10000-01-01T00:00:00Z. RFC 3339 can't write this time, or any later one.
+const year_10000 = Moment.from_seconds(253_402_300_800)
+
+fn ends_after_9999(tenure: Tenure) -> Bool { tenure is :rented_until(end) and end >= year_10000 }
+
 // What one reader has after the recut. `episodes` has every new episode, in the map's order,
 // and `refunds` follow the order of the purchases.
 pub data Statement is Json { reader: ReaderId, episodes: List<Standing>, refunds: List<Refund> }
 
-pub type PurchaseError = repeated_purchase(PurchaseId) | unknown_episode(OldId)
+pub type PurchaseError =
+  | repeated_purchase(PurchaseId)
+  | unknown_episode(OldId)
+  | rental_ends_too_late
 
 pub PurchaseError is Shown {
   fn text(self) -> Text {
     match self {
       :repeated_purchase(id) => "purchase {id} is listed twice"
       :unknown_episode(id) => "the map has no passage from old episode {id}"
+      :rental_ends_too_late => "a rental must end by the end of 9999 in UTC"
     }
   }
 }
@@ -85,12 +95,16 @@ pub fn Conversion.purchases_of(self, reader: ReaderId) -> [Purchase] {
 }
 
 // A repeated record would be refunded twice, and one for an episode that the map doesn't know
-// would be lost, so both are refused.
+// would be lost, so both are refused. So is a rental whose end stores couldn't read back.
 pub fn Conversion.record(edit self, purchase: Purchase) fails PurchaseError {
   spec is_repeated = any reader: ReaderId { has_id((old self).purchases_of(reader), purchase.id) }
   spec is_in_map = any passage in (old @recut).map.passages { passage.from == purchase.episode }
 
-  claim succeeds == (is_in_map and not is_repeated)
+  // The year 10000 begins this many days after 1970 does.
+  spec is_too_late =
+    purchase.tenure is :rented_until(end) and end >= Moment.epoch() + 24h * 2_932_897
+
+  claim succeeds == (is_in_map and not is_repeated and not is_too_late)
   claim if fails { identical(self, old self) }
   claim identical(@recut, old @recut) and @policy == old @policy
 
@@ -114,6 +128,8 @@ pub fn Conversion.record(edit self, purchase: Purchase) fails PurchaseError {
   if not @recut.withdrawn_shares.has(purchase.episode) {
     fail PurchaseError.unknown_episode(purchase.episode)
   }
+
+  if ends_after_9999(purchase.tenure) { fail PurchaseError.rental_ends_too_late }
 
   @recorded_ids.add(purchase.id)
   @by_reader.get_or_insert(purchase.reader, []).push(purchase)

@@ -1,3 +1,4 @@
+import time
 import ./coins { Coins, Rounding, Share }
 import ./editions { Listing, PassageId, PassageMap }
 import ./sample { day, passage, plain_policy, purchase, serial }
@@ -79,6 +80,26 @@ test "a repeated purchase, or one of an unknown episode, is refused and changes 
   expect conversion.record(purchase("p2", "A", :owned)) fails :unknown_episode("A")
   expect conversion.readers() == ["ann"] and conversion.purchases_of("ann").size == 1
   conversion.record(purchase("p2", "2", :owned))
+}
+
+test "a rental that ends after 9999 is refused under any policy, and changes nothing" {
+  last_moment = time.parse("9999-12-31T23:59:59.999999Z") else panic("it's RFC 3339")
+  late = Tenure.rented_until(last_moment + 1us)
+
+  // By the later recut, the rental has ended.
+  policy = Policy { effective_at: each(day(10), last_moment + 1h), rentals: each(:keep, :upgrade) }
+  var conversion = converted([purchase("p1", "1", :owned)], policy)
+  expect conversion.record(Purchase {
+    ..purchase("p2", "3", late),
+    reader: each("ann", "bo"),
+  }) fails :rental_ends_too_late
+
+  // The other mistakes are reported first.
+  expect conversion.record(purchase("p1", "3", late)) fails :repeated_purchase("p1")
+  expect conversion.record(purchase("p2", "A", late)) fails :unknown_episode("A")
+
+  expect conversion.readers() == ["ann"] and conversion.purchases_of("ann").size == 1
+  conversion.record(purchase("p2", "3", :rented_until(last_moment)))
 }
 
 test "each purchase of a withdrawn episode has its own refund" {

@@ -63,7 +63,7 @@ test "the command gives the library's statements, whatever the ids, times and co
   policy: Policy,
 ) with scenarios {
   map = json.decode<PassageMap>(example_map)
-  var conversion = Conversion(Recut(map), policy), input = ""
+  var conversion = Conversion(Recut(map), policy), input = "", refused_input: Text? = none
   for at, drawn in drawn_purchases {
     purchase = Purchase {
       ..drawn,
@@ -71,8 +71,13 @@ test "the command gives the library's statements, whatever the ids, times and co
       episode: map.passages[drawn.spent.paid % map.passages.size].from,
     }
 
-    conversion.record(purchase)
-    input.add("{json.encode(purchase)}\n")
+    line = "{json.encode(purchase)}\n"
+    conversion.record(purchase) catch :rental_ends_too_late {
+      refused_input = input + line
+      continue
+    }
+
+    input.add(line)
   }
 
   with_example(() => {
@@ -81,6 +86,11 @@ test "the command gives the library's statements, whatever the ids, times and co
     expect result.exit_code == 0
     expect result.stdout.lines().map(line => json.decode_strict<Statement>(line))
       == conversion.readers().map(reader => conversion.statement(reader))
+    if refused_input is some(refused) {
+      expect run_command("map policy", input: refused) == refusal(
+        "line {refused.lines().size} of the purchases: a rental must end by the end of 9999 in UTC"
+      )
+    }
   })
 }
 
