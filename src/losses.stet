@@ -3,6 +3,8 @@
 import big { Integer }
 import ./coins { Coins, Rounding, Share }
 
+part losses_lemmas
+
 must only panic explicitly
 
 // What one purchase spent, and the share of its episode that's gone.
@@ -11,18 +13,24 @@ pub data Loss { spent: Coins, withdrawn: Share }
 // An amount of coins that needn't be whole.
 pub spec data Amount { numerator: Int, denominator: Int } where denominator > 0
 
+pub spec fn Amount.plus(self, other: Amount) -> Amount {
+  Amount {
+    numerator: @numerator * other.denominator + other.numerator * @denominator,
+    denominator: @denominator * other.denominator,
+  }
+}
+
+pub spec fn Amount.is_worth(self, other: Amount) -> Bool {
+  @numerator * other.denominator == other.numerator * @denominator
+}
+
 pub spec fn exact_share(loss: Loss) -> Amount {
   Amount { numerator: loss.spent * loss.withdrawn.part, denominator: loss.withdrawn.whole }
 }
 
 pub spec fn exact_total(losses: [Loss]) -> Amount {
   last = losses.last() else return Amount { numerator: 0, denominator: 1 }
-  before = exact_total(losses[..losses.size - 1])
-  share = exact_share(last)
-  Amount {
-    numerator: before.numerator * share.denominator + share.numerator * before.denominator,
-    denominator: before.denominator * share.denominator,
-  }
+  exact_total(losses[..losses.size - 1]).plus(exact_share(last))
 }
 
 pub spec fn is_rounded(coins: Int, exact: Amount, rounding: Rounding) -> Bool {
@@ -54,9 +62,31 @@ pub fn refund_each(losses: [Loss], rounding: Rounding) -> List<Coins> {
   claim every at, loss in losses { is_fair(result[at], loss) }
 
   var refunds = List<Coins>(), total = Total.zero(), given = Integer.from_int(0)
-  for loss in losses {
+  for at, loss in losses {
+    invariant total.amount().is_worth(exact_total(losses[..at]))
+    invariant given.value() == refunds.sum()
+    invariant are_rounded_once(refunds, losses[..at], rounding)
+    invariant every earlier in 0..at { is_fair(refunds[earlier], losses[earlier]) }
+
+    spec before = total.amount()
     total = total.plus(loss)
     due = total.rounded(rounding)
+    proof {
+      spec exact = exact_total(losses[..at])
+      prove exact_total(losses[..at + 1]) == exact.plus(exact_share(loss))
+      adding_keeps_worth(before, exact, exact_share(loss))
+      worth_carries_over(
+        total.amount(),
+        before.plus(exact_share(loss)),
+        exact.plus(exact_share(loss)),
+      )
+      rounding_goes_by_worth(due.value(), total.amount(), exact.plus(exact_share(loss)), rounding)
+      prove is_rounded(given.value(), exact, rounding)
+      difference_is_fair(given.value(), due.value(), exact, loss, rounding)
+      one_more_refund(refunds, due.value() - given.value(), losses[..at], loss, rounding)
+      prove losses[..at] + [loss] == losses[..at + 1]
+    }
+
     refunds.push(due.sub(given).to_int() else never)
     given = due
   }
@@ -67,12 +97,19 @@ pub fn refund_each(losses: [Loss], rounding: Rounding) -> List<Coins> {
 // A running total. Its denominator is the least common multiple of the episodes' lengths, which
 // a few dozen different ones take past 128 bits.
 type Total { numerator: Integer, denominator: Integer }
+  claim @denominator.value() > 0
+
+spec fn Total.amount(self) -> Amount {
+  Amount { numerator: @numerator.value(), denominator: @denominator.value() }
+}
 
 fn Total.zero() -> Total {
   Total { numerator: Integer.from_int(0), denominator: Integer.from_int(1) }
 }
 
 fn Total.plus(self, loss: Loss) -> Total {
+  claim result.amount().is_worth(@amount().plus(exact_share(loss)))
+
   // The greatest common divisor is that of two small numbers. Reducing the whole fraction would
   // take far longer.
   whole = loss.withdrawn.whole
@@ -83,6 +120,10 @@ fn Total.plus(self, loss: Loss) -> Total {
 
   // This is the new denominator, divided by `whole`.
   per_word = division.quotient.mul_int(growth).add_int(remainder / common)
+  prove growth * common == whole and remainder / common * common == remainder
+  prove growth > 0
+  prove remainder / common * whole == remainder * growth
+  prove per_word.value() * whole == @denominator.value() * growth
   share = per_word.mul(Integer.from_i128(i128(loss.spent) * loss.withdrawn.part))
   Total {
     numerator: @numerator.mul_int(growth).add(share),
@@ -91,6 +132,8 @@ fn Total.plus(self, loss: Loss) -> Total {
 }
 
 fn Total.rounded(self, rounding: Rounding) -> Integer {
+  claim is_rounded(result.value(), @amount(), rounding)
+
   direction: Round = match rounding {
     :down => :floor
     :up => :ceiling

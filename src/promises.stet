@@ -3,9 +3,11 @@
 import json
 import ./coins { Kind, coins_in }
 import ./conversion { Conversion, Statement }
-import ./editions { Listing, OldId, Passage, is_withdrawn_share, new_words }
-import ./losses { Loss, are_rounded_once, exact_total, is_fair, is_rounded }
+import ./editions { Listing, OldId, Passage, Recut, is_withdrawn_share, new_words }
+import ./losses { Loss, are_rounded_once, exact_total, is_fair, is_rounded, losses_settle_refunds }
+import ./policy { Policy }
 import ./purchases { Purchase, ReaderId, owns, rents }
+import ./refunds { amounts_in, losses_in, refundable }
 import ./standings { Standing }
 
 spec fn owned_words(conversion: Conversion, reader: ReaderId, listing: Listing) -> Int {
@@ -275,29 +277,23 @@ proof fn some_words_are_withdrawn(passages: [Passage]) {
     == any passage in passages { passage.fate is :withdrawn }
 }
 
-// What the reader lost in one kind of coin, for each purchase that lost text and hadn't ended.
 spec fn losses_of(conversion: Conversion, reader: ReaderId, kind: Kind) -> [Loss] {
-  shares = conversion.recut.withdrawn_shares
-  conversion.purchases_of(reader)
-    .filter(
-      purchase => shares[purchase.episode].part > 0
-        and not (purchase.tenure is :rented_until(end) and end <= conversion.policy.effective_at)
-    )
-    .map(purchase => Loss {
-      spent: coins_in(purchase.spent, kind),
-      withdrawn: shares[purchase.episode],
-    })
+  losses_in(kind, conversion.purchases_of(reader), conversion.recut, conversion.policy)
 }
 
 // In each kind of coin, a reader's refunds add up to their exact withdrawn share, rounded just
 // once. So do the first few of them, which settles each refund's amount.
 pub proof fn refunds_are_rounded_once(conversion: Conversion, reader: ReaderId, kind: Kind) {
-  spec refunds = conversion.statement(reader).refunds.map(refund => coins_in(refund.coins, kind))
+  spec refunds = amounts_in(kind, conversion.statement(reader).refunds)
   spec losses = losses_of(conversion, reader, kind)
   spec rounding = conversion.policy.refund_rounding
 
-  claim is_rounded(refunds.sum(), exact_total(losses), rounding)
   claim are_rounded_once(refunds, losses, rounding)
+  claim is_rounded(refunds.sum(), exact_total(losses), rounding)
+
+  prove are_rounded_once(refunds, losses, rounding)
+  prove refunds[..losses.size] == refunds and losses[..losses.size] == losses
+  prove is_rounded(refunds[..losses.size].sum(), exact_total(losses[..losses.size]), rounding)
 }
 
 // Each refund is less than a coin from its own purchase's exact share. It's no more than that
@@ -345,8 +341,40 @@ pub proof fn kinds_of_coin_are_kept_apart(
   require identical(first.recut, second.recut), first.policy == second.policy
   require spend_alike(first.purchases_of(reader), second.purchases_of(reader), kind)
 
-  claim first.statement(reader).refunds.map(refund => coins_in(refund.coins, kind))
-    == second.statement(reader).refunds.map(refund => coins_in(refund.coins, kind))
+  claim amounts_in(kind, first.statement(reader).refunds)
+    == amounts_in(kind, second.statement(reader).refunds)
+
+  same_losses(
+    first.purchases_of(reader),
+    second.purchases_of(reader),
+    kind,
+    first.recut,
+    first.policy,
+  )
+  refunds_are_rounded_once(first, reader, kind)
+  refunds_are_rounded_once(second, reader, kind)
+  losses_settle_refunds(
+    amounts_in(kind, first.statement(reader).refunds),
+    amounts_in(kind, second.statement(reader).refunds),
+    losses_of(first, reader, kind),
+    first.policy.refund_rounding,
+  )
+}
+
+proof fn same_losses(
+  first: [Purchase],
+  second: [Purchase],
+  kind: Kind,
+  recut: Recut,
+  policy: Policy,
+) {
+  require spend_alike(first, second, kind)
+
+  claim losses_in(kind, first, recut, policy) == losses_in(kind, second, recut, policy)
+
+  if first.size > 0 {
+    same_losses(first[..first.size - 1], second[..first.size - 1], kind, recut, policy)
+  }
 }
 
 pub proof fn nothing_is_refunded_twice(conversion: Conversion, reader: ReaderId) {
