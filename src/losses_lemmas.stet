@@ -51,17 +51,21 @@ pub proof fn rounding_has_one_answer(first: Int, second: Int, exact: Amount, rou
   claim first == second
 }
 
+// A refund is settled by the losses up to its own.
 pub proof fn losses_settle_refunds(
   first: [Int],
   second: [Int],
   losses: [Loss],
+  longer: [Loss],
   rounding: Rounding,
 ) {
-  require are_rounded_once(first, losses, rounding), are_rounded_once(second, losses, rounding)
+  require are_rounded_once(first, losses, rounding), are_rounded_once(second, longer, rounding)
+  require losses.is_prefix_of(longer)
 
-  claim first == second
+  claim first.is_prefix_of(second)
 
   prove every count in 0..=losses.size { first[..count].sum() == second[..count].sum() } by {
+    prove longer[..count] == losses[..count]
     rounding_has_one_answer(
       first[..count].sum(),
       second[..count].sum(),
@@ -74,4 +78,37 @@ pub proof fn losses_settle_refunds(
     prove first[..at + 1].sum() == second[..at + 1].sum()
     prove first[..at].sum() == second[..at].sum()
   }
+}
+
+pub proof fn total_ignores_order(first: [Loss], second: [Loss]) {
+  require is_permutation(first, second)
+  decreases first.size
+
+  claim exact_total(first) == exact_total(second)
+
+  if first.last() is some(last) and second.find(last) is some(at) {
+    any_loss_can_come_last(second, at)
+    total_ignores_order(first[..first.size - 1], second.without(at))
+  }
+}
+
+proof fn any_loss_can_come_last(losses: [Loss], at: Int) {
+  require 0 <= at < losses.size
+
+  claim exact_total(losses) == exact_total(losses.without(at)).plus(exact_share(losses[at]))
+
+  spec rest = losses[..losses.size - 1]
+  spec last = losses[losses.size - 1]
+  if at < rest.size {
+    any_loss_can_come_last(rest, at)
+    prove losses.without(at) == rest.without(at) + [last]
+    prove exact_total(losses.without(at)) == exact_total(rest.without(at)).plus(exact_share(last))
+    shares_can_swap(exact_total(rest.without(at)), exact_share(losses[at]), exact_share(last))
+  } else {
+    prove losses.without(at) == rest
+  }
+}
+
+proof fn shares_can_swap(total: Amount, first: Amount, second: Amount) {
+  claim total.plus(first).plus(second) == total.plus(second).plus(first)
 }

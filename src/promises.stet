@@ -4,7 +4,10 @@ import json
 import ./coins { Kind, coins_in }
 import ./conversion { Conversion, Statement }
 import ./editions { Listing, OldId, Passage, Recut, is_withdrawn_share, new_words }
-import ./losses { Loss, are_rounded_once, exact_total, is_fair, is_rounded, losses_settle_refunds }
+import ./losses {
+  Loss, are_rounded_once, exact_total, is_fair, is_rounded, losses_settle_refunds,
+  rounding_has_one_answer, total_ignores_order,
+}
 import ./policy { Policy }
 import ./purchases { Purchase, ReaderId, owns, rents }
 import ./refunds { amounts_in, losses_in, refundable }
@@ -309,6 +312,76 @@ pub proof fn each_refund_is_fair(conversion: Conversion, reader: ReaderId, kind:
   }
 }
 
+// A store may have paid the refunds so far, so recording more purchases leaves them as they were.
+pub proof fn later_purchases_change_no_refund(
+  earlier: Conversion,
+  later: Conversion,
+  reader: ReaderId,
+) {
+  require identical(earlier.recut, later.recut), earlier.policy == later.policy
+  require earlier.purchases_of(reader).is_prefix_of(later.purchases_of(reader))
+
+  spec before = earlier.statement(reader).refunds
+  spec after = later.statement(reader).refunds
+
+  claim before.is_prefix_of(after)
+
+  spec first = earlier.purchases_of(reader)
+  spec more = later.purchases_of(reader)[first.size..]
+  prove later.purchases_of(reader) == first + more
+  prove refundable(later.purchases_of(reader), later.recut, later.policy)
+    == refundable(first, earlier.recut, earlier.policy)
+      + refundable(more, earlier.recut, earlier.policy)
+  prove every kind: Kind {
+    amounts_in(kind, before).is_prefix_of(amounts_in(kind, after))
+  } by {
+    prove losses_of(earlier, reader, kind).is_prefix_of(losses_of(later, reader, kind))
+    refunds_are_rounded_once(earlier, reader, kind)
+    refunds_are_rounded_once(later, reader, kind)
+    losses_settle_refunds(
+      amounts_in(kind, before),
+      amounts_in(kind, after),
+      losses_of(earlier, reader, kind),
+      losses_of(later, reader, kind),
+      earlier.policy.refund_rounding,
+    )
+  }
+
+  prove every at, refund in before { refund == after[at] } by {
+    prove amounts_in(:paid, before)[at] == amounts_in(:paid, after)[at]
+    prove amounts_in(:promotional, before)[at] == amounts_in(:promotional, after)[at]
+  }
+}
+
+pub proof fn order_makes_no_difference_to_totals(
+  first: Conversion,
+  second: Conversion,
+  reader: ReaderId,
+  kind: Kind,
+) {
+  require identical(first.recut, second.recut), first.policy == second.policy
+  require is_permutation(first.purchases_of(reader), second.purchases_of(reader))
+
+  spec first_total = amounts_in(kind, first.statement(reader).refunds).sum()
+  spec second_total = amounts_in(kind, second.statement(reader).refunds).sum()
+
+  claim first_total == second_total
+
+  prove is_permutation(
+    refundable(first.purchases_of(reader), first.recut, first.policy),
+    refundable(second.purchases_of(reader), first.recut, first.policy),
+  )
+  total_ignores_order(losses_of(first, reader, kind), losses_of(second, reader, kind))
+  refunds_are_rounded_once(first, reader, kind)
+  refunds_are_rounded_once(second, reader, kind)
+  rounding_has_one_answer(
+    first_total,
+    second_total,
+    exact_total(losses_of(first, reader, kind)),
+    first.policy.refund_rounding,
+  )
+}
+
 // Every refund is of one of the reader's own purchases, and within what that cost in each kind of
 // coin.
 pub proof fn refunds_were_spent(conversion: Conversion, reader: ReaderId) {
@@ -357,6 +430,7 @@ pub proof fn kinds_of_coin_are_kept_apart(
     amounts_in(kind, first.statement(reader).refunds),
     amounts_in(kind, second.statement(reader).refunds),
     losses_of(first, reader, kind),
+    losses_of(second, reader, kind),
     first.policy.refund_rounding,
   )
 }
