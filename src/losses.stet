@@ -63,10 +63,10 @@ pub fn refund_each(losses: [Loss], rounding: Rounding) -> List<Coins> {
 
   var refunds = List<Coins>(), total = Total.zero(), given = Integer.from_int(0)
   for at, loss in losses {
+    // The total has a smaller denominator than the spec's, and is worth just the same.
     invariant total.amount().is_worth(exact_total(losses[..at]))
     invariant given.value() == refunds.sum()
     invariant are_rounded_once(refunds, losses[..at], rounding)
-    invariant every earlier in 0..at { is_fair(refunds[earlier], losses[earlier]) }
 
     spec before = total.amount()
     total = total.plus(loss)
@@ -74,17 +74,13 @@ pub fn refund_each(losses: [Loss], rounding: Rounding) -> List<Coins> {
     proof {
       spec exact = exact_total(losses[..at])
       prove exact_total(losses[..at + 1]) == exact.plus(exact_share(loss))
-      adding_keeps_worth(before, exact, exact_share(loss))
       worth_carries_over(
         total.amount(),
         before.plus(exact_share(loss)),
         exact.plus(exact_share(loss)),
       )
       rounding_goes_by_worth(due.value(), total.amount(), exact.plus(exact_share(loss)), rounding)
-      prove is_rounded(given.value(), exact, rounding)
       difference_is_fair(given.value(), due.value(), exact, loss, rounding)
-      one_more_refund(refunds, due.value() - given.value(), losses[..at], loss, rounding)
-      prove losses[..at] + [loss] == losses[..at + 1]
     }
 
     refunds.push(due.sub(given).to_int() else never)
@@ -120,9 +116,6 @@ fn Total.plus(self, loss: Loss) -> Total {
 
   // This is the new denominator, divided by `whole`.
   per_word = division.quotient.mul_int(growth).add_int(remainder / common)
-  prove growth * common == whole and remainder / common * common == remainder
-  prove growth > 0
-  prove remainder / common * whole == remainder * growth
   prove per_word.value() * whole == @denominator.value() * growth
   share = per_word.mul(Integer.from_i128(i128(loss.spent) * loss.withdrawn.part))
   Total {

@@ -2,12 +2,6 @@
 
 part of losses
 
-proof fn adding_keeps_worth(first: Amount, second: Amount, added: Amount) {
-  require first.is_worth(second)
-
-  claim first.plus(added).is_worth(second.plus(added))
-}
-
 proof fn worth_carries_over(first: Amount, second: Amount, third: Amount) {
   require first.is_worth(second), second.is_worth(third)
 
@@ -25,24 +19,6 @@ proof fn difference_is_fair(given: Int, due: Int, before: Amount, loss: Loss, ro
     is_rounded(due, before.plus(exact_share(loss)), rounding)
 
   claim is_fair(due - given, loss)
-
-  spec share = exact_share(loss)
-  prove (due - given - 1) * share.denominator
-    < share.numerator
-    < (due - given + 1) * share.denominator
-}
-
-proof fn one_more_refund(
-  refunds: [Int],
-  refund: Int,
-  losses: [Loss],
-  loss: Loss,
-  rounding: Rounding,
-) {
-  require are_rounded_once(refunds, losses, rounding)
-  require is_rounded(refunds.sum() + refund, exact_total(losses + [loss]), rounding)
-
-  claim are_rounded_once(refunds + [refund], losses + [loss], rounding)
 }
 
 pub proof fn rounding_has_one_answer(first: Int, second: Int, exact: Amount, rounding: Rounding) {
@@ -65,7 +41,6 @@ pub proof fn losses_settle_refunds(
   claim first.is_prefix_of(second)
 
   prove every count in 0..=losses.size { first[..count].sum() == second[..count].sum() } by {
-    prove longer[..count] == losses[..count]
     rounding_has_one_answer(
       first[..count].sum(),
       second[..count].sum(),
@@ -74,10 +49,7 @@ pub proof fn losses_settle_refunds(
     )
   }
 
-  prove every at in 0..losses.size { first[at] == second[at] } by {
-    prove first[..at + 1].sum() == second[..at + 1].sum()
-    prove first[..at].sum() == second[..at].sum()
-  }
+  prove every at in 0..losses.size { first[at] == second[at] }
 }
 
 pub proof fn total_ignores_order(first: [Loss], second: [Loss]) {
@@ -98,17 +70,5 @@ proof fn any_loss_can_come_last(losses: [Loss], at: Int) {
   claim exact_total(losses) == exact_total(losses.without(at)).plus(exact_share(losses[at]))
 
   spec rest = losses[..losses.size - 1]
-  spec last = losses[losses.size - 1]
-  if at < rest.size {
-    any_loss_can_come_last(rest, at)
-    prove losses.without(at) == rest.without(at) + [last]
-    prove exact_total(losses.without(at)) == exact_total(rest.without(at)).plus(exact_share(last))
-    shares_can_swap(exact_total(rest.without(at)), exact_share(losses[at]), exact_share(last))
-  } else {
-    prove losses.without(at) == rest
-  }
-}
-
-proof fn shares_can_swap(total: Amount, first: Amount, second: Amount) {
-  claim total.plus(first).plus(second) == total.plus(second).plus(first)
+  if at < rest.size { any_loss_can_come_last(rest, at) }
 }

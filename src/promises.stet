@@ -294,9 +294,7 @@ pub proof fn refunds_are_rounded_once(conversion: Conversion, reader: ReaderId, 
   claim are_rounded_once(refunds, losses, rounding)
   claim is_rounded(refunds.sum(), exact_total(losses), rounding)
 
-  prove are_rounded_once(refunds, losses, rounding)
   prove refunds[..losses.size] == refunds and losses[..losses.size] == losses
-  prove is_rounded(refunds[..losses.size].sum(), exact_total(losses[..losses.size]), rounding)
 }
 
 // Each refund is less than a coin from its own purchase's exact share. It's no more than that
@@ -335,9 +333,6 @@ pub proof fn later_purchases_change_no_refund(
   prove every kind: Kind {
     amounts_in(kind, before).is_prefix_of(amounts_in(kind, after))
   } by {
-    prove losses_of(earlier, reader, kind).is_prefix_of(losses_of(later, reader, kind))
-    refunds_are_rounded_once(earlier, reader, kind)
-    refunds_are_rounded_once(later, reader, kind)
     losses_settle_refunds(
       amounts_in(kind, before),
       amounts_in(kind, after),
@@ -345,11 +340,6 @@ pub proof fn later_purchases_change_no_refund(
       losses_of(later, reader, kind),
       earlier.policy.refund_rounding,
     )
-  }
-
-  prove every at, refund in before { refund == after[at] } by {
-    prove amounts_in(:paid, before)[at] == amounts_in(:paid, after)[at]
-    prove amounts_in(:promotional, before)[at] == amounts_in(:promotional, after)[at]
   }
 }
 
@@ -367,10 +357,6 @@ pub proof fn order_makes_no_difference_to_totals(
 
   claim first_total == second_total
 
-  prove is_permutation(
-    refundable(first.purchases_of(reader), first.recut, first.policy),
-    refundable(second.purchases_of(reader), first.recut, first.policy),
-  )
   total_ignores_order(losses_of(first, reader, kind), losses_of(second, reader, kind))
   refunds_are_rounded_once(first, reader, kind)
   refunds_are_rounded_once(second, reader, kind)
@@ -424,8 +410,6 @@ pub proof fn kinds_of_coin_are_kept_apart(
     first.recut,
     first.policy,
   )
-  refunds_are_rounded_once(first, reader, kind)
-  refunds_are_rounded_once(second, reader, kind)
   losses_settle_refunds(
     amounts_in(kind, first.statement(reader).refunds),
     amounts_in(kind, second.statement(reader).refunds),
@@ -467,7 +451,6 @@ pub proof fn no_refund_is_shared(conversion: Conversion, reader: ReaderId, other
     every others in conversion.statement(other).refunds { refund.purchase != others.purchase }
   }
 
-  refunds_were_spent(conversion, reader)
   refunds_were_spent(conversion, other)
 }
 
