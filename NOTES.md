@@ -1,12 +1,7 @@
 # Notes
 
 ## Open questions about the spec
-- **What is in a conversion policy?** The spec doesn't say. Here it has the moment of the recut, the share of an episode that earns all of it, whether running rentals become ownership, and which way refunds round.
-- **Is a rental refunded for withdrawn text?** Here a rental that's running at the recut is refunded as a purchase is, however little time it has left. One that has ended gets nothing.
-- **Can a reader be charged less than one coin?** Here they can't, and rounding up would charge for text that they own. So quotes always round down, and may be 0.
-- **Can a serial be recut twice?** A purchase record names one whole old episode, so the parts of episodes that one recut leaves a reader with can't be fed into another.
-- **Should a grant below 100% include text that's only rented?** Here it does, since a reader who rented nothing gets that text too. Leaving it out would put the renter behind that reader.
-- **Should `can_read` look the passage up?** Here it takes a `Passage` and believes its `fate`, so that a saved statement can answer without the conversion. A passage from another draft of the map can get a wrong yes or no. Asking by id would rule that out, but each statement would have to list its granted passages, or the store would have to keep the conversion.
+None.
 
 ## Rules that must always hold
 1. I can still read every passage that I bought, if it's still published. I can read a rented one until my rental ends.
@@ -19,9 +14,11 @@
 8. What I get depends on my own purchases, and on nobody else's.
 
 ## Other rules
+- A rental that's running at the recut is refunded as a purchase is, however little time it has left. One that has ended gets nothing.
 - Rented words don't lower a quote, and a renter isn't lent an episode's other passages, however few they are.
-- A grant that owned words earn is of the whole episode and has no end, even for a passage in it that the reader had rented.
-- A quote of 0 coins isn't a grant.
+- A grant that owned words earn is of the whole episode and has no end, even for a passage in it that the reader had only rented.
+- Quotes always round down, and a quote of 0 coins isn't a grant.
+- `can_read` takes a passage of the map and believes its `fate`, so one from another draft of the map can get a wrong answer.
 - A passage is in at most one new episode. A map that repeats a passage or a new episode, moves a passage to an unlisted episode, or has a new episode with no text, is refused.
 - A purchase whose id was already recorded is refused, and so is one of an old episode that isn't in the map. Those are reported, in that order, before a rental that ends after 9999.
 - Two purchases of one episode are each refunded. Of two rentals, the later end counts.

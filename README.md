@@ -2,6 +2,8 @@
 
 A library that carries readers' purchases into a serial novel whose episodes have been split, merged or withdrawn. For each reader, it measures how much of each new episode they own, grants the episode or quotes a price to complete it, and works out refunds for withdrawn text. It only computes: your store moves the coins and unlocks the text.
 
+It handles one recut. A purchase names a whole old episode, so the parts of episodes that one recut leaves a reader with can't be fed into another.
+
 ## The command
     stet build
     tmp/main example/map.json example/policy.json example/purchases.jsonl
