@@ -23,6 +23,7 @@ None.
 - A purchase whose id was already recorded is refused, and so is one of an old episode that isn't in the map. Those are reported, in that order, before a rental that ends after 9999.
 - Two purchases of one episode are each refunded. Of two rentals, the later end counts.
 - A rental has ended at the very moment of its `rented_until`. Times are rounded down to a microsecond.
+- A `rented_until` more than about 18,000 years ahead can't be read as a time at all, so the command refuses it with that message, and not the one about 9999.
 - Asked about a moment before the recut, `can_read` answers as it would at the recut.
 - A refund of no coins is still listed. Every run lists the same refunds, so a store should pay each purchase's id once.
 - Ids are compared exactly. Old and new episodes may share a name without being related.

@@ -167,6 +167,10 @@ test "a bad purchase is reported with its line, and no statement is printed" wit
     ),
     (bought.replace(`,"promotional":0`, ""), `"spent.promotional": is needed`),
     (bought.replace(`"id"`, `"until":1,"id"`), "the name at column 2 isn't allowed here"),
+    (
+      bought.replace(`"owned"`, `{"rented_until":"+275760-09-13T00:00:00Z"}`),
+      `"tenure.rented_until": must be a date and time, such as 2026-01-02T03:04:05Z`,
+    ),
     (bought.replace(":3", ":1.5"), `"spent.paid": must be a whole number`),
     (bought.replace(":3", ":-1"), `"spent.paid": must be at least 0`),
   )
