@@ -59,7 +59,9 @@ These hold for every map, policy and purchase that the library accepts. Most are
 - An episode is granted exactly when the reader owns the policy's share of its words. Otherwise its quote is the list price of the words that they don't own, rounded down, so owned text is never charged for.
 - Unless the policy upgrades rentals, a reader has the same owned words, grants and prices as if they had rented nothing, whatever they also bought. Once a passage's rentals end, they can read it only if they could have without renting. Each tenure in `kept` is one from their own records of that passage.
 - A `Policy` that gives only its moment grants at 100%, keeps rentals as rentals and rounds refunds down.
-- Each purchase that lost text has just one refund in its reader's statement, and none in anyone else's, unless it's a rental that had ended. No other purchase has one. In each kind of coin, the refund is the withdrawn share of what was spent, rounded as the policy says, and never more than was spent.
+- Each purchase that lost text has just one refund in its reader's statement, and none in anyone else's, unless it's a rental that had ended. No other purchase has one. Refunds are in the order of their purchases.
+- In each kind of coin, a reader's refunds add up to their exact withdrawn share, rounded once, as the policy says. So do the first few, however many are taken. The total is the same in any order of the purchases, and a later purchase never changes an earlier refund.
+- In each kind of coin, a refund is less than one coin from its own exact share, and never more than its purchase spent. A wholly withdrawn purchase gets back exactly what it spent.
 - What a reader spent in one kind of coin never changes what they get back in the other.
 - Recording a purchase changes no other reader's purchases, and a statement is worked out from its own reader's alone. `readers()` lists everyone who has a purchase once, in order of first appearance, and nobody else.
 - A purchase is refused only if its id was already recorded, its episode isn't in the map or it's a rental that ends after 9999 in UTC, and then nothing changes. A map is refused only if it repeats an id, moves a passage to an unlisted episode, or has an episode that's empty or too long to count in 64 bits. Each of those is always refused.
@@ -75,9 +77,9 @@ The proofs don't cover how the command reads its input or chooses its readers. T
 
 ## What's only tested
 - Reading the inputs' JSON, including which fields may be left out and what they then mean, and the names and layout of a statement's JSON.
-- Which error a refusal gives, and the command's messages and exit codes. test/lost_output.sh tries a full disk and a closed pipe.
+- Which error a refusal gives, and which comes first, and the command's messages and exit codes. test/lost_output.sh tries a full disk and a closed pipe.
 - That the command records every purchase and asks for every reader's statement. Its output is compared with the library's on generated purchases and policies.
 - The order of the passages in `kept`. Whole statements, and `can_read`'s answers, are compared with a slow model that follows each word.
-- Size: test/long_serial.sh converts 2.25 million purchases by 3,000 readers into 1,200 episodes. That takes about 4 seconds and 600 MB, since all the purchases are held in memory.
+- Size: test/long_serial.sh converts 2.25 million purchases by 3,000 readers into 1,200 episodes. That takes about 4 seconds and 600 MB, since all the purchases are held in memory. Exact totals cost more as a reader's episodes have more different lengths. test/many_lengths.sh has as many purchases, of 1,500 episodes that all lose text and whose lengths are different primes, and converting those takes about 9 seconds.
 
 The library never sees the text, so it can't tell if the map leaves out a passage or miscounts its words. Nor can the command tell that the purchases were cut off at the end of a line, which would quote readers for text that they own. So if they come through a pipe, check that the program that wrote them succeeded.

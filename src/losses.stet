@@ -63,7 +63,7 @@ pub fn refund_each(losses: [Loss], rounding: Rounding) -> List<Coins> {
 
   var refunds = List<Coins>(), total = Total.zero(), given = Integer.from_int(0)
   for at, loss in losses {
-    // The total has a smaller denominator than the spec's, and is worth just the same.
+    // The total may have a smaller denominator than the spec's, but is worth just the same.
     invariant total.amount().is_worth(exact_total(losses[..at]))
     invariant given.value() == refunds.sum()
     invariant are_rounded_once(refunds, losses[..at], rounding)

@@ -343,6 +343,7 @@ pub proof fn later_purchases_change_no_refund(
   }
 }
 
+// The order of a reader's purchases decides which of them get the odd coins, but not how many.
 pub proof fn order_makes_no_difference_to_totals(
   first: Conversion,
   second: Conversion,

@@ -8,7 +8,7 @@ import ./purchases { Purchase, PurchaseId }
 
 must only panic explicitly
 
-// `withdrawn` is the share of the old episode that's gone. `coins` may have rounded down to none.
+// `withdrawn` is the share of the old episode that's gone. `coins` may be none.
 pub data Refund { purchase: PurchaseId, withdrawn: Share, coins: Payment }
 
 // The map has every recorded purchase's episode. Any other is taken to have lost nothing.
