@@ -25,7 +25,7 @@ None.
 - A rental has ended at the very moment of its `rented_until`. Times are rounded down to a microsecond.
 - A `rented_until` more than about 18,000 years ahead can't be read as a time at all, so the command refuses it with that message, and not the one about 9999.
 - Asked about a moment before the recut, `can_read` answers as it would at the recut.
-- A refund of no coins is still listed. Every run lists the same refunds, so a store should pay each purchase's id once.
+- A refund of no coins is still listed. Every run on the same purchases, in the same order, lists the same refunds, so a store should pay each purchase's id once.
 - Ids are compared exactly. Old and new episodes may share a name without being related.
 - Statements come in the order in which their readers first appear. `--reader` with someone who bought nothing gives list prices. If `--reader` is given twice, the last one counts.
 - An unknown field in any input is refused. Blank lines among the purchases are skipped.

@@ -54,7 +54,7 @@ Add this folder to your project with `stet add DIR publisher/recut`, and write `
 `conversion.readers()` lists the readers, and `statement.can_read(passage, moment)` says whether one may read a passage of the map. Each standing in `statement.episodes` has the same method, for its own episode.
 
 ## What's proved
-These hold for every map, policy and purchase that the library accepts. Most are stated in src/promises.stet and src/coins.stet.
+These hold for every map, policy and purchase that the library accepts. Most are stated in src/promises.stet, src/losses.stet and src/coins.stet.
 - `can_read` says yes to a passage of the map exactly when it's still published and the reader owns it, is still renting it, or is granted its episode. A quote's `kept` gives the same answer. So does the standing of the passage's episode, and every other standing says no.
 - An episode is granted exactly when the reader owns the policy's share of its words. Otherwise its quote is the list price of the words that they don't own, rounded down, so owned text is never charged for.
 - Unless the policy upgrades rentals, a reader has the same owned words, grants and prices as if they had rented nothing, whatever they also bought. Once a passage's rentals end, they can read it only if they could have without renting. Each tenure in `kept` is one from their own records of that passage.
