@@ -16,7 +16,8 @@ pub type Length = Int where it >= 1
 pub type Fate = moved_to(NewId) | withdrawn
 
 // An episode of the new edition. `added_words` counts its text that wasn't in the old one.
-pub data Listing { id: NewId, price: Coins, added_words: Words = 0 }
+// Without a `rental_price`, it can't be rented.
+pub data Listing { id: NewId, price: Coins, rental_price: Coins? = none, added_words: Words = 0 }
 
 // What the publisher says about the recut. The passages have to cover all of the old text.
 pub data PassageMap is Json { passages: List<Passage>, episodes: List<Listing> }

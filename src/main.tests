@@ -20,6 +20,13 @@ fn with_example(scene: fn()) {
   )
 }
 
+// In this map, B can be rented for 7 coins and C for 4.
+fn map_with_rentals() -> List<u8> {
+  example_map
+    .replace(`"price": 14`, `"price": 14, "rental_price": 7`)
+    .replace(`"price": 8`, `"price": 8, "rental_price": 4`)
+}
+
 fn refusal(message: Str) -> CommandResult {
   CommandResult { exit_code: 1, stderr: "recut: {message}\n" }
 }
@@ -216,6 +223,11 @@ test "a bad map is refused" with scenarios {
       `"episodes[2]": line 12: added_word isn't allowed here. Did you mean added_words?`,
     ),
     ("600", "0", `"passages[0].words": must be at least 1`),
+    (
+      `"price": 6`,
+      `"price": 6, "rental_price": -1`,
+      `"episodes[0].rental_price": must be at least 0`,
+    ),
   )
 
   with_example(() => {
@@ -253,5 +265,17 @@ test "a missing file or argument exits with 2" with scenarios {
     expect run_command(each("x policy purchases", "map x purchases", "map policy x"))
       == CommandResult { exit_code: 2, stderr: "recut: \"x\": no such file or folder\n" }
     expect run_command("map").exit_code == 2
+  })
+}
+
+test "a quote has a rental price only if its episode does, lowered for owned words" with scenarios {
+  with_example(() => {
+    write_file("map", map_with_rentals())
+    expect run_command("map policy purchases") == CommandResult {
+      stdout: example_statements
+        .replace(`"price":10,`, `"price":10,"rental_price":5,`)
+        .replace(`"price":14,`, `"price":14,"rental_price":7,`)
+        .replace(`"price":8,`, `"price":8,"rental_price":4,`),
+    }
   })
 }

@@ -18,7 +18,7 @@ type Day = u8 where it <= 4
 const recut_day: Day = 2
 
 data DrawnPassage { extra_words: Few, from: Three, to: Three? }
-data DrawnListing { price: Few, added_words: Few }
+data DrawnListing { price: Few, rental_price: Few?, added_words: Few }
 data DrawnPurchase { is_anns: Bool, passage: u8, ends: Day?, paid: Few, promotional: Few }
 
 // A new episode that would be empty is left out.
@@ -43,6 +43,7 @@ fn map_from(drawn_passages: [DrawnPassage], drawn_listings: [DrawnListing; 3]) -
     map.episodes.push(Listing {
       id: NewId(episode.name),
       price: drawn.price,
+      rental_price: drawn.rental_price,
       added_words: drawn.added_words,
     })
   }
@@ -99,6 +100,9 @@ fn model_standing(
     words_of(passages).count(word => model_tenure(word, purchases, policy) is some(:owned))
   quote = Quote {
     price: model_share(listing.price, words - owned_words, words, :down),
+    rental_price: listing.rental_price.map(
+      listed => model_share(listed, words - owned_words, words, :down)
+    ),
     kept: passages.filter_map(passage => Kept {
       passage: passage.id,
       tenure: try model_tenure(passage, purchases, policy),
@@ -209,7 +213,7 @@ test "every mix of buying and renting a merged episode agrees with the model" {
       DrawnPassage { extra_words: 1, from: :third, to: :first },
       DrawnPassage { extra_words: 1, from: :third, to: none },
     ],
-    [DrawnListing { price: 7, added_words: 0 }; 3],
+    [DrawnListing { price: 7, rental_price: 4, added_words: 0 }; 3],
   )
 
   // The last purchase may be of any old episode, so one may go unbought or be bought twice.

@@ -12,7 +12,7 @@ pub data Standing { episode: NewId, words: Length, owned_words: Words, outcome: 
 pub type Outcome = granted | quoted(Quote)
 
 // `kept` is what the reader may read of the episode without paying the price.
-pub data Quote { price: Coins, kept: List<Kept> }
+pub data Quote { price: Coins, rental_price: Coins? = none, kept: List<Kept> }
 pub data Kept { passage: PassageId, tenure: Tenure }
 
 // Whether one of the map's passages is in this episode, and the reader may read it at that moment.
@@ -45,6 +45,17 @@ pub fn standing_in(episode: Episode, holdings: Holdings, grant_at_percent: Perce
     quote.price * result.words <= exact < (quote.price + 1) * result.words
   }
 
+  // So is the rental price, if the episode has one.
+  claim if result.outcome is :quoted(quote) {
+    (quote.rental_price is none) == (episode.listing.rental_price is none)
+      and if quote.rental_price is some(price) and episode.listing.rental_price is some(listed) {
+        spec exact = listed * (result.words - result.owned_words)
+        price * result.words <= exact < (price + 1) * result.words
+      } else {
+        true
+      }
+  }
+
   // Each passage that the reader holds is kept on the same terms, and no other is.
   claim if result.outcome is :quoted(quote) {
     every passage in episode.passages {
@@ -75,7 +86,11 @@ pub fn standing_in(episode: Episode, holdings: Holdings, grant_at_percent: Perce
   outcome: Outcome = if earns_grant(owned, grant_at_percent) {
     :granted
   } else {
-    :quoted(Quote { price: price_to_complete(episode.listing.price, owned), kept })
+    :quoted(Quote {
+      price: price_to_complete(episode.listing.price, owned),
+      rental_price: episode.listing.rental_price.map(listed => price_to_complete(listed, owned)),
+      kept,
+    })
   }
 
   Standing { episode: episode.listing.id, words: episode.words, owned_words, outcome }
