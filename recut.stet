@@ -9,6 +9,7 @@ import ./src/editions
 import ./src/policy
 import ./src/purchases
 import ./src/refunds
+import ./src/sales
 import ./src/standings
 
 pub type Conversion = conversion.Conversion
@@ -38,6 +39,10 @@ pub type ReaderId = purchases.ReaderId
 pub type Tenure = purchases.Tenure
 pub type Payment = coins.Payment
 pub type PurchaseError = conversion.PurchaseError
+
+// Sales of the new edition.
+pub type Sale = sales.Sale
+pub type SaleError = conversion.SaleError
 
 // What a reader gets.
 pub type Statement = conversion.Statement

@@ -1,11 +1,12 @@
-// The library's entry point. Make a Conversion, record every purchase, and then ask for each
-// reader's statement. Nothing here reads a clock or a file, or moves a coin.
+// The library's entry point. Make a Conversion, record every purchase and sale, and then ask for
+// each reader's statement. Nothing here reads a clock or a file, or moves a coin.
 
 import json { Json }
-import ./editions { OldId, Passage, Recut }
+import ./editions { NewId, OldId, Passage, Recut }
 import ./policy { Policy }
 import ./purchases { Purchase, PurchaseId, ReaderId, Tenure, holdings_of }
 import ./refunds { Refund, refunds_of }
+import ./sales { Sale, is_offered }
 import ./standings { Standing, standing_in }
 
 must only panic explicitly
@@ -13,39 +14,70 @@ must only panic explicitly
 pub type Conversion {
   pub readonly recut: Recut,
   pub readonly policy: Policy,
-  by_reader: Map<ReaderId, List<Purchase>>,
+  by_reader: Map<ReaderId, Account>,
   recorded_ids: Set<PurchaseId>,
 }
-  claim every _, purchases in @by_reader { have_different_ids(purchases) }
-  claim every reader, purchases in @by_reader {
-    every purchase in purchases {
+  claim every _, account in @by_reader { have_different_ids(account.purchases) }
+  claim every _, account in @by_reader { sales_have_different_ids(account.sales) }
+  claim every reader, account in @by_reader {
+    every purchase in account.purchases {
       purchase.reader == reader
         and @recorded_ids.has(purchase.id)
         and @recut.withdrawn_shares.has(purchase.episode)
         and not ends_after_9999(purchase.tenure)
     }
   }
-  claim every _, purchases in @by_reader { not purchases.is_empty() }
-
-  // No id is taken unless some reader has that purchase, or a new one could be refused.
-  claim every id in @recorded_ids {
-    any _, purchases in @by_reader { has_id(purchases, id) }
-  }
-
-  // No two readers have a purchase with the same id.
-  claim every reader, purchases in @by_reader {
-    every other, others in @by_reader {
-      reader == other or every purchase in purchases { not has_id(others, purchase.id) }
+  claim every reader, account in @by_reader {
+    every sale in account.sales {
+      sale.reader == reader
+        and @recorded_ids.has(sale.id)
+        and is_offered(sale, @recut)
+        and not ends_after_9999(sale.tenure)
+        and sale.tenure.lasts_past(@policy.effective_at)
     }
   }
+  claim every _, account in @by_reader {
+    not (account.purchases.is_empty() and account.sales.is_empty())
+  }
+
+  // No id is taken unless some reader has that purchase or sale, or a new one could be refused.
+  claim every id in @recorded_ids {
+    any _, account in @by_reader { has_id(account.purchases, id) or has_sale(account.sales, id) }
+  }
+
+  // No two readers have a purchase with the same id, or a sale.
+  claim every reader, account in @by_reader {
+    every other, others in @by_reader {
+      reader == other
+        or every purchase in account.purchases { not has_id(others.purchases, purchase.id) }
+    }
+  }
+  claim every reader, account in @by_reader {
+    every other, others in @by_reader {
+      reader == other or every sale in account.sales { not has_sale(others.sales, sale.id) }
+    }
+  }
+
+// One reader's records, in the order recorded.
+type Account { purchases: List<Purchase> = [], sales: List<Sale> = [] }
 
 pub spec fn has_id(purchases: [Purchase], id: PurchaseId) -> Bool {
   any purchase in purchases { purchase.id == id }
 }
 
+pub spec fn has_sale(sales: [Sale], id: PurchaseId) -> Bool {
+  any sale in sales { sale.id == id }
+}
+
 pub spec fn have_different_ids(purchases: [Purchase]) -> Bool {
   every later in 0..purchases.size {
     every earlier in 0..later { purchases[earlier].id != purchases[later].id }
+  }
+}
+
+pub spec fn sales_have_different_ids(sales: [Sale]) -> Bool {
+  every later in 0..sales.size {
+    every earlier in 0..later { sales[earlier].id != sales[later].id }
   }
 }
 
@@ -73,31 +105,66 @@ pub PurchaseError is Shown {
   }
 }
 
+pub type SaleError =
+  | repeated_id(PurchaseId)
+  | unknown_episode(NewId)
+  | rental_ends_too_late
+  | rental_ends_too_early
+  | no_rental_price(NewId)
+
+pub SaleError is Shown {
+  fn text(self) -> Text {
+    match self {
+      :repeated_id(id) => "a purchase or a sale already has the id {id}"
+      :unknown_episode(id) => "the map has no new episode {id}"
+      :rental_ends_too_late => "a rental must end by the end of 9999 in UTC"
+      :rental_ends_too_early => "a rental must end after the recut"
+      :no_rental_price(id) => "new episode {id} has no rental price"
+    }
+  }
+}
+
 pub fn Conversion.new(take recut: Recut, policy: Policy) -> Conversion {
   claim identical(result.recut, old recut) and result.policy == policy
-  claim every reader: ReaderId { result.purchases_of(reader).is_empty() }
+  claim every reader: ReaderId { not result.knows(reader) }
 
   Conversion { recut, policy, by_reader: Map(), recorded_ids: Set() }
 }
 
-// The readers who have a purchase, in the order in which they were first recorded.
+pub spec fn Conversion.knows(self, reader: ReaderId) -> Bool {
+  not (@purchases_of(reader).is_empty() and @sales_of(reader).is_empty())
+}
+
+pub spec fn Conversion.has_recorded(self, id: PurchaseId) -> Bool {
+  any reader: ReaderId {
+    has_id(@purchases_of(reader), id) or has_sale(@sales_of(reader), id)
+  }
+}
+
+// The readers who have a purchase or a sale, in the order in which they were first recorded.
 pub fn Conversion.readers(self) -> List<ReaderId> {
   // A reader who was left out would lose their refunds, and one listed twice would get them twice.
   claim every reader: ReaderId {
-    result.count_of(reader) == if @purchases_of(reader).is_empty() { 0 } else { 1 }
+    result.count_of(reader) == if @knows(reader) { 1 } else { 0 }
   }
 
   @by_reader.keys()
 }
 
 pub fn Conversion.purchases_of(self, reader: ReaderId) -> [Purchase] {
-  @by_reader.get(reader) else []
+  account = @by_reader.get(reader) else return []
+  account.purchases
+}
+
+pub fn Conversion.sales_of(self, reader: ReaderId) -> [Sale] {
+  account = @by_reader.get(reader) else return []
+  account.sales
 }
 
 // A repeated record would be refunded twice, and one for an episode that the map doesn't know
 // would be lost, so both are refused. So is a rental whose end stores couldn't read back.
 pub fn Conversion.record(edit self, purchase: Purchase) fails PurchaseError {
-  spec is_repeated = any reader: ReaderId { has_id((old self).purchases_of(reader), purchase.id) }
+  spec is_repeated = (old self).has_recorded(purchase.id)
   spec is_in_map = any passage in (old @recut).map.passages { passage.from == purchase.episode }
 
   // The year 10000 begins this many days after 1970 does.
@@ -117,11 +184,13 @@ pub fn Conversion.record(edit self, purchase: Purchase) fails PurchaseError {
     other == purchase.reader or @purchases_of(other) == (old self).purchases_of(other)
   }
 
+  claim every reader: ReaderId { @sales_of(reader) == (old self).sales_of(reader) }
+
   // A new reader goes at the end of the list.
   claim if succeeds {
     @readers()
       == (old self).readers()
-        + if (old self).purchases_of(purchase.reader).is_empty() { [purchase.reader] } else { [] }
+        + if (old self).knows(purchase.reader) { [] } else { [purchase.reader] }
   }
 
   if @recorded_ids.has(purchase.id) { fail PurchaseError.repeated_purchase(purchase.id) }
@@ -132,7 +201,50 @@ pub fn Conversion.record(edit self, purchase: Purchase) fails PurchaseError {
   if ends_after_9999(purchase.tenure) { fail PurchaseError.rental_ends_too_late }
 
   @recorded_ids.add(purchase.id)
-  @by_reader.get_or_insert(purchase.reader, []).push(purchase)
+  @by_reader.get_or_insert(purchase.reader, Account {}).purchases.push(purchase)
+}
+
+// A sale isn't refused for what it spent, since what's due can change with a later purchase.
+pub fn Conversion.record_sale(edit self, sale: Sale) fails SaleError {
+  spec is_repeated = (old self).has_recorded(sale.id)
+  spec is_listed = any listing in (old @recut).map.episodes {
+    listing.id == sale.new_episode and (sale.tenure is :owned or listing.rental_price is not none)
+  }
+
+  spec ends_out_of_range = sale.tenure is :rented_until(end)
+    and (end <= (old @policy).effective_at or end >= Moment.epoch() + 24h * 2_932_897)
+
+  claim succeeds == (is_listed and not is_repeated and not ends_out_of_range)
+  claim if fails { identical(self, old self) }
+  claim identical(@recut, old @recut) and @policy == old @policy
+
+  // It counts for its own reader, and for nobody else.
+  claim if succeeds {
+    @sales_of(sale.reader) == (old self).sales_of(sale.reader) + [sale]
+  }
+
+  claim every other: ReaderId {
+    other == sale.reader or @sales_of(other) == (old self).sales_of(other)
+  }
+
+  claim every reader: ReaderId { @purchases_of(reader) == (old self).purchases_of(reader) }
+
+  // A new reader goes at the end of the list.
+  claim if succeeds {
+    @readers()
+      == (old self).readers() + if (old self).knows(sale.reader) { [] } else { [sale.reader] }
+  }
+
+  if @recorded_ids.has(sale.id) { fail SaleError.repeated_id(sale.id) }
+  at = @recut.positions.get(sale.new_episode) else fail SaleError.unknown_episode(sale.new_episode)
+  if ends_after_9999(sale.tenure) { fail SaleError.rental_ends_too_late }
+  if not sale.tenure.lasts_past(@policy.effective_at) { fail SaleError.rental_ends_too_early }
+  if sale.tenure is :rented_until(_) and @recut.map.episodes[at].rental_price is none {
+    fail SaleError.no_rental_price(sale.new_episode)
+  }
+
+  @recorded_ids.add(sale.id)
+  @by_reader.get_or_insert(sale.reader, Account {}).sales.push(sale)
 }
 
 // A reader with no purchases is quoted the list price of everything.

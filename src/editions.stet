@@ -53,6 +53,7 @@ pub type Episode {
 pub type Recut {
   pub readonly map: PassageMap,
   pub readonly episodes: List<Episode>,
+  pub readonly positions: Map<NewId, Size>,  // where each one is in `episodes`
   pub readonly withdrawn_shares: Map<OldId, Share>,
 }
   claim @episodes.map(episode => episode.listing) == @map.episodes
@@ -60,6 +61,9 @@ pub type Recut {
     episode.passages
       == @map.passages.filter(passage => passage.fate == :moved_to(episode.listing.id))
   }
+
+  claim every at, listing in @map.episodes { @positions.get(listing.id) == at }
+  claim every id, at in @positions { at < @map.episodes.size and @map.episodes[at].id == id }
 
   // No passage that's still published is left out of the episodes.
   claim every passage in @map.passages { has_a_place(passage, @map.episodes) }
@@ -118,13 +122,14 @@ pub fn Recut.new(take map: PassageMap) -> Recut fails MapError {
 
   check_ids(map)
   by_fate = map.passages.group_by(passage => passage.fate)
-  var episodes = List<Episode>()
+  var episodes = List<Episode>(), positions = Map<NewId, Size>()
   for at, listing in map.episodes {
     invariant every earlier in map.episodes[..at] {
       1 <= new_words(earlier, map.passages) <= Int.max_value()
     }
 
     episodes.push(Episode.of(listing, by_fate.get(:moved_to(listing.id)) else []))
+    positions[listing.id] = at
   }
 
   var withdrawn_shares = Map<OldId, Share>()
@@ -132,7 +137,7 @@ pub fn Recut.new(take map: PassageMap) -> Recut fails MapError {
     withdrawn_shares[id] = withdrawn_share(passages)
   }
 
-  Recut { map, episodes, withdrawn_shares }
+  Recut { map, episodes, positions, withdrawn_shares }
 }
 
 fn check_ids(map: PassageMap) {

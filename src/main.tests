@@ -2,6 +2,7 @@
 import server/scenarios { CommandResult, run_command, write_file }
 import ./conversion { Statement }
 import ./purchases { PurchaseId }
+import ./sample { map_with_rentals }
 
 const example_map: [u8] = embed "../example/map.json"
 const example_policy: [u8] = embed "../example/policy.json"
@@ -18,13 +19,6 @@ fn with_example(scene: fn()) {
     files: [("map", example_map), ("policy", example_policy), ("purchases", example_purchases)],
     scene,
   )
-}
-
-// In this map, B can be rented for 7 coins and C for 4.
-fn map_with_rentals() -> List<u8> {
-  example_map
-    .replace(`"price": 14`, `"price": 14, "rental_price": 7`)
-    .replace(`"price": 8`, `"price": 8, "rental_price": 4`)
 }
 
 fn refusal(message: Str) -> CommandResult {

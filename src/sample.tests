@@ -49,3 +49,12 @@ pub fn purchase(
 ) -> Purchase {
   Purchase { id, reader: "ann", episode, tenure, spent: Payment { paid, promotional } }
 }
+
+const example_map: [u8] = embed "../example/map.json"
+
+// The map in example/, which isn't the serial above, with rental prices of 7 for B and 4 for C.
+pub fn map_with_rentals() -> List<u8> {
+  example_map
+    .replace(`"price": 14`, `"price": 14, "rental_price": 7`)
+    .replace(`"price": 8`, `"price": 8, "rental_price": 4`)
+}

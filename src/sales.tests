@@ -1,0 +1,88 @@
+// These use the example's map, policy and purchases, but B can be rented for 7 coins and C for 4.
+// So Ann owns 400 of B's 1,400 words and is granted C, and Bo rents old episode 2 until February 3.
+import json
+import time
+import ./coins { Coins }
+import ./conversion { Conversion }
+import ./editions { PassageMap }
+import ./policy { Policy, Rentals }
+import ./purchases { Purchase }
+import ./sample { map_with_rentals, purchase }
+
+const example_policy: [u8] = embed "../example/policy.json"
+const example_purchases: Str = embed "../example/purchases.jsonl"
+
+// Midnight in UTC on that day of February 2027. The recut is on the first.
+fn february(day: u8) -> Moment {
+  time.parse("2027-02-{day.zero_pad(2)}T00:00:00Z") else panic("February has no day {day}")
+}
+
+fn year_10000() -> Moment {
+  (time.parse("9999-12-31T23:59:59Z") else panic("it's RFC 3339")) + 1s
+}
+
+fn until(day: u8) -> Tenure { :rented_until(february(day)) }
+
+fn sale(
+  id: PurchaseId,
+  reader: ReaderId,
+  new_episode: NewId,
+  tenure: Tenure,
+  paid: Coins = 10,
+  promotional: Coins = 0,
+) -> Sale {
+  Sale { id, reader, new_episode, tenure, spent: Payment { paid, promotional } }
+}
+
+fn with_no_records(rentals: Rentals = :keep) -> Conversion {
+  policy = Policy { ..json.decode<Policy>(example_policy), rentals }
+  Conversion(Recut(json.decode<PassageMap>(map_with_rentals())), policy)
+}
+
+fn example_with(sales: [Sale], rentals: Rentals = :keep) -> Conversion {
+  var conversion = with_no_records(rentals)
+  for line in example_purchases.lines() { conversion.record(json.decode<Purchase>(line)) }
+  for sold in sales { conversion.record_sale(sold) }
+  conversion
+}
+
+test "readers come in order of first appearance, whether in a purchase or a sale" {
+  var conversion = with_no_records()
+  conversion.record_sale(sale("s1", "cy", "A", :owned))
+  conversion.record(purchase("p1", "1", :owned))
+  conversion.record_sale(sale("s2", "bo", "A", :owned))
+  conversion.record_sale(sale("s3", "ann", "B", :owned))
+  conversion.record(Purchase { ..purchase("p2", "1", :owned), reader: "cy" })
+  expect conversion.readers() == ["cy", "ann", "bo"]
+}
+
+test "a sale is refused for the first of its mistakes, and changes nothing" {
+  first = sale("s1", "ann", "B", :owned)
+  late = Tenure.rented_until(year_10000())
+  var conversion = example_with([first])
+  reader: ReaderId = each("ann", "cy")
+
+  expect conversion.record_sale(sale("p1", reader, "1", late)) fails :repeated_id("p1")
+  expect conversion.record_sale(sale("s1", reader, "1", late)) fails :repeated_id("s1")
+  expect conversion.record_sale(sale("s2", reader, "1", late)) fails :unknown_episode("1")
+  expect conversion.record_sale(sale("s2", reader, "A", late)) fails :rental_ends_too_late
+  expect conversion.record_sale(sale("s2", reader, "A", until(1))) fails :rental_ends_too_early
+  expect conversion.record_sale(sale("s2", reader, "A", until(10))) fails :no_rental_price("A")
+
+  expect conversion.readers() == ["ann", "bo"] and conversion.sales_of("ann") == [first]
+  conversion.record_sale(sale("s2", reader, "B", :rented_until(february(1) + 1us)))
+}
+
+test "a rental that ends after 9999 is too late, even if the recut is later still" {
+  end = year_10000()
+  var conversion = Conversion(with_no_records().recut, Policy { effective_at: end + 1h })
+  expect conversion.record_sale(
+    sale("s1", "ann", "B", :rented_until(end))
+  ) fails :rental_ends_too_late
+}
+
+test "a purchase with a sale's id is refused" {
+  var conversion = example_with([sale("s1", each("ann", "cy"), "B", :owned)])
+  expect conversion.record(purchase("s1", "2", :owned)) fails :repeated_purchase("s1")
+  expect conversion.purchases_of("ann").size == 2
+}
