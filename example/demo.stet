@@ -19,6 +19,7 @@ fn main() {
   for standing in statement.episodes {
     match standing.outcome {
       :granted => Console.print("{standing.episode} is granted")
+      :bought => Console.print("{standing.episode} is bought")
       :quoted(quote) => Console.print("{standing.episode} costs {quote.price} coins to complete")
     }
   }

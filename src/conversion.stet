@@ -6,7 +6,7 @@ import ./editions { NewId, OldId, Passage, Recut }
 import ./policy { Policy }
 import ./purchases { Purchase, PurchaseId, ReaderId, Tenure, holdings_of }
 import ./refunds { Refund, refunds_of }
-import ./sales { Sale, is_offered }
+import ./sales { Sale, apply_sales, is_offered }
 import ./standings { Standing, standing_in }
 
 must only panic explicitly
@@ -261,8 +261,9 @@ pub fn Conversion.statement(self, reader: ReaderId) -> Statement {
   claim result.refunds == refunds_of(purchases, @recut, @policy)
 
   holdings = holdings_of(@purchases_of(reader), @policy)
-  episodes =
+  var episodes =
     @recut.episodes.map(episode => standing_in(episode, holdings, @policy.grant_at_percent))
+  apply_sales(edit episodes, @sales_of(reader), @recut)
   refunds = refunds_of(@purchases_of(reader), @recut, @policy)
   Statement { reader, episodes, refunds }
 }

@@ -7,7 +7,8 @@ import ./policy { Percent, Policy, Rentals }
 import ./purchases { Purchase, PurchaseId, ReaderId, Tenure }
 import ./refunds { Refund }
 import ./sample { day }
-import ./standings { Kept, Quote, Standing }
+import ./sales { Sale }
+import ./standings { Kept, Outcome, Quote, Standing }
 
 // There are few of everything, so that passages and purchases often share an episode, and rentals
 // end before the recut, at it and after it.
@@ -20,6 +21,7 @@ const recut_day: Day = 2
 data DrawnPassage { extra_words: Few, from: Three, to: Three? }
 data DrawnListing { price: Few, rental_price: Few?, added_words: Few }
 data DrawnPurchase { is_anns: Bool, passage: u8, ends: Day?, paid: Few, promotional: Few }
+data DrawnSale { is_anns: Bool, episode: u8, ends: Day?, paid: Few, promotional: Few }
 
 // A new episode that would be empty is left out.
 fn map_from(drawn_passages: [DrawnPassage], drawn_listings: [DrawnListing; 3]) -> PassageMap {
@@ -67,6 +69,22 @@ fn purchases_from(drawn_purchases: [DrawnPurchase], map: PassageMap) -> List<Pur
   purchases
 }
 
+fn sales_from(drawn_sales: [DrawnSale], map: PassageMap) -> List<Sale> {
+  var sales = List<Sale>()
+  if map.episodes.is_empty() { return sales }
+  for at, drawn in drawn_sales {
+    sales.push(Sale {
+      id: PurchaseId("s{at}"),
+      reader: if drawn.is_anns { "ann" } else { "bo" },
+      new_episode: map.episodes[Int(drawn.episode) % map.episodes.size].id,
+      tenure: if drawn.ends is some(end) { :rented_until(day(end)) } else { :owned },
+      spent: Payment { paid: drawn.paid, promotional: drawn.promotional },
+    })
+  }
+
+  sales
+}
+
 // An item for each word, which is the passage that it's in.
 fn words_of(passages: [Passage]) -> List<Passage> {
   passages.flat_map(passage => List.filled(passage.words, passage))
@@ -88,16 +106,26 @@ fn model_tenure(passage: Passage, purchases: [Purchase], policy: Policy) -> Tenu
   if policy.rentals is :upgrade { :owned } else { :rented_until(last_end) }
 }
 
+fn model_accepts(sale: Sale, map: PassageMap, policy: Policy) -> Bool {
+  :rented_until(end) = sale.tenure else return true
+  end > policy.effective_at
+    and map.episodes.any(
+      listing => listing.id == sale.new_episode and listing.rental_price is not none
+    )
+}
+
 fn model_standing(
   listing: Listing,
   map: PassageMap,
   purchases: [Purchase],
+  sales: [Sale],
   policy: Policy,
 ) -> Standing {
   passages = map.passages.filter(passage => passage.fate == :moved_to(listing.id))
   words = words_of(passages).size + listing.added_words
   owned_words =
     words_of(passages).count(word => model_tenure(word, purchases, policy) is some(:owned))
+  sold = sales.filter(sale => sale.new_episode == listing.id).map(sale => sale.tenure)
   quote = Quote {
     price: model_share(listing.price, words - owned_words, words, :down),
     rental_price: listing.rental_price.map(
@@ -107,15 +135,21 @@ fn model_standing(
       passage: passage.id,
       tenure: try model_tenure(passage, purchases, policy),
     }),
+    rented_until: sold
+      .filter_map(tenure => if tenure is :rented_until(end) { end } else { none })
+      .max(),
   }
 
   is_granted = model_share(100, owned_words, words, :down) >= policy.grant_at_percent
-  Standing {
-    episode: listing.id,
-    words,
-    owned_words,
-    outcome: if is_granted { :granted } else { :quoted(quote) },
+  outcome: Outcome = if is_granted {
+    :granted
+  } else if sold.has(:owned) {
+    :bought
+  } else {
+    :quoted(quote)
   }
+
+  Standing { episode: listing.id, words, owned_words, outcome }
 }
 
 fn model_can_read(
@@ -123,16 +157,18 @@ fn model_can_read(
   moment: Moment,
   map: PassageMap,
   purchases: [Purchase],
+  sales: [Sale],
   policy: Policy,
 ) -> Bool {
   listing =
     map.episodes.first_where(listed => passage.fate == :moved_to(listed.id)) else return false
-  if model_standing(listing, map, purchases, policy).outcome is :granted { return true }
-  tenure = model_tenure(passage, purchases, policy) else return false
-  match tenure {
+  if model_standing(listing, map, purchases, sales, policy).outcome is :granted { return true }
+  var tenures = sales.filter(sale => sale.new_episode == listing.id).map(sale => sale.tenure)
+  if model_tenure(passage, purchases, policy) is some(held) { tenures.push(held) }
+  tenures.any(tenure => match tenure {
     :owned => true
     :rented_until(end) => moment < end
-  }
+  })
 }
 
 fn old_words(episode: OldId, map: PassageMap) -> List<Passage> {
@@ -170,22 +206,34 @@ fn model_refunds(purchases: [Purchase], map: PassageMap, policy: Policy) -> List
   refunds
 }
 
-fn compare_with_model(map: PassageMap, purchases: [Purchase], policy: Policy) {
+fn compare_with_model(map: PassageMap, purchases: [Purchase], sales: [Sale], policy: Policy) {
+  // Sales and purchases take turns, though the model doesn't know which came first.
   var conversion = Conversion(Recut(map), policy)
-  for purchase in purchases { conversion.record(purchase) }
+  for at in 0..max(purchases.size, sales.size) {
+    if sales.get(at) is some(sale) {
+      if model_accepts(sale, map, policy) {
+        conversion.record_sale(sale)
+      } else {
+        expect conversion.record_sale(sale) fails :rental_ends_too_early | :no_rental_price(_)
+      }
+    }
+
+    if purchases.get(at) is some(purchase) { conversion.record(purchase) }
+  }
 
   for reader in [ReaderId("ann"), ReaderId("bo")] {
     own = purchases.filter(purchase => purchase.reader == reader)
+    sold = sales.filter(sale => sale.reader == reader and model_accepts(sale, map, policy))
     statement = conversion.statement(reader)
     expect statement == Statement {
       reader,
-      episodes: map.episodes.map(listing => model_standing(listing, map, own, policy)),
+      episodes: map.episodes.map(listing => model_standing(listing, map, own, sold, policy)),
       refunds: model_refunds(own, map, policy),
     }
 
     for moment in [day(1), day(2), day(3) - 1us, day(3), day(4) - 1us, day(4), day(255)] {
       expect map.passages.filter(passage => statement.can_read(passage, moment))
-        == map.passages.filter(passage => model_can_read(passage, moment, map, own, policy))
+        == map.passages.filter(passage => model_can_read(passage, moment, map, own, sold, policy))
     }
   }
 }
@@ -194,6 +242,7 @@ test "statements agree with the model" (
   drawn_passages: List<DrawnPassage>,
   drawn_listings: [DrawnListing; 3],
   drawn_purchases: List<DrawnPurchase>,
+  drawn_sales: List<DrawnSale>,
   grant_at_percent: Percent,
   rentals: Rentals,
   refund_rounding: Rounding,
@@ -201,7 +250,8 @@ test "statements agree with the model" (
   map = map_from(drawn_passages, drawn_listings)
   purchases = purchases_from(drawn_purchases, map)
   policy = Policy { effective_at: day(recut_day), grant_at_percent, rentals, refund_rounding }
-  compare_with_model(map, purchases, policy)
+  compare_with_model(map, purchases, [], policy)
+  compare_with_model(map, purchases, sales_from(drawn_sales, map), policy)
 }
 
 // Generated readers seldom own one part of an episode and rent another, so try every such mix.
@@ -231,5 +281,44 @@ test "every mix of buying and renting a merged episode agrees with the model" {
     rentals: each(Rentals.all),
   }
 
-  compare_with_model(map, purchases_from(drawn_purchases, map), policy)
+  compare_with_model(map, purchases_from(drawn_purchases, map), [], policy)
+}
+
+test "every run of three sales of a merged episode agrees with the model" {
+  map = map_from(
+    [
+      DrawnPassage { extra_words: 4, from: :first, to: :first },
+      DrawnPassage { extra_words: 2, from: :second, to: :first },
+    ],
+    [DrawnListing { price: 7, rental_price: 4, added_words: 0 }; 3],
+  )
+
+  drawn_purchase = DrawnPurchase {
+    is_anns: true,
+    passage: 0,
+    ends: each(none, recut_day, 3),
+    paid: 3,
+    promotional: 1,
+  }
+
+  drawn_sales = [Few(1), 3, 9].map(paid => DrawnSale {
+    is_anns: true,
+    episode: 0,
+    ends: each(none, 3, 4),
+    paid,
+    promotional: 2,
+  })
+
+  policy = Policy {
+    effective_at: day(recut_day),
+    grant_at_percent: each(50, 100),
+    rentals: each(Rentals.all),
+  }
+
+  compare_with_model(
+    map,
+    purchases_from([drawn_purchase], map),
+    sales_from(drawn_sales, map),
+    policy,
+  )
 }

@@ -3,8 +3,8 @@
 import json
 import time
 import ./coins { Coins }
-import ./conversion { Conversion }
-import ./editions { PassageMap }
+import ./conversion { Conversion, Statement }
+import ./editions { PassageId, PassageMap }
 import ./policy { Policy, Rentals }
 import ./purchases { Purchase }
 import ./sample { map_with_rentals, purchase }
@@ -46,6 +46,12 @@ fn example_with(sales: [Sale], rentals: Rentals = :keep) -> Conversion {
   conversion
 }
 
+fn readable(statement: Statement, moment: Moment) -> List<PassageId> {
+  with_no_records().recut.map.passages
+    .filter(passage => statement.can_read(passage, moment))
+    .map(passage => passage.id)
+}
+
 test "readers come in order of first appearance, whether in a purchase or a sale" {
   var conversion = with_no_records()
   conversion.record_sale(sale("s1", "cy", "A", :owned))
@@ -85,4 +91,38 @@ test "a purchase with a sale's id is refused" {
   var conversion = example_with([sale("s1", each("ann", "cy"), "B", :owned)])
   expect conversion.record(purchase("s1", "2", :owned)) fails :repeated_purchase("s1")
   expect conversion.purchases_of("ann").size == 2
+}
+
+test "an owned sale unlocks the episode for good, and changes nothing else" {
+  conversion = example_with([sale("s1", "ann", "B", :owned, paid: each(10, 7))])
+  ann = conversion.statement("ann")
+  expect ann.episodes[1]
+    == Standing { episode: "B", words: 1400, owned_words: 400, outcome: :bought }
+  expect readable(ann, year_10000()) == ["storm", "wreck", "island", "sail"]
+  expect ann.refunds.map(refund => refund.coins) == [Payment { paid: 2, promotional: 1 }]
+  expect conversion.statement("bo") == example_with([]).statement("bo")
+}
+
+test "a rented sale isn't upgraded, and the latest end counts" {
+  var conversion = example_with(
+    [sale("s1", "cy", "B", until(10), paid: 7), sale("s2", "cy", "B", until(5), paid: 7)],
+    :upgrade,
+  )
+
+  expect conversion.readers() == ["ann", "bo", "cy"]
+  renting = conversion.statement("cy")
+  expect json.encode(renting).contains(
+    `{"quoted":{"price":14,"rental_price":7,"kept":[],"rented_until":"2027-02-10T00:00:00.000Z"}}`
+  )
+  expect readable(renting, february(10) - 1us) == ["wreck", "island"]
+  expect readable(renting, february(10)).is_empty()
+
+  conversion.record_sale(sale("s3", "cy", "B", :owned, paid: 14))
+  expect conversion.statement("cy").episodes[1].outcome is :bought
+}
+
+test "a rented sale that ends before an old rental doesn't cut it short" {
+  bo = example_with([sale("s1", "bo", "B", until(2), paid: 7)]).statement("bo")
+  expect readable(bo, february(1)) == ["wreck", "island"]
+  expect readable(bo, february(2)) == ["island"]
 }

@@ -1,4 +1,5 @@
-// Where a reader stands with one new episode: they're granted it, or quoted a price for the rest.
+// Where a reader stands with one new episode: they're granted it, have bought it, or are quoted a
+// price for the rest.
 
 import ./coins { Coins, Share, Words, price_to_complete }
 import ./editions { Episode, Length, NewId, Passage, PassageId }
@@ -9,19 +10,26 @@ must only panic explicitly
 
 // Rented words aren't among `owned_words`, so they neither earn a grant nor lower a price.
 pub data Standing { episode: NewId, words: Length, owned_words: Words, outcome: Outcome }
-pub type Outcome = granted | quoted(Quote)
+pub type Outcome = granted | bought | quoted(Quote)
 
-// `kept` is what the reader may read of the episode without paying the price.
-pub data Quote { price: Coins, rental_price: Coins? = none, kept: List<Kept> }
+// `kept` is what the reader may read of the episode because of their old purchases. If they
+// rented the episode itself, they may read all of it before `rented_until`.
+pub data Quote {
+  price: Coins,
+  rental_price: Coins? = none,
+  kept: List<Kept>,
+  rented_until: Moment? = none,
+}
+
 pub data Kept { passage: PassageId, tenure: Tenure }
 
 // Whether one of the map's passages is in this episode, and the reader may read it at that moment.
 pub fn Standing.can_read(self, passage: Passage, moment: Moment) -> Bool {
   if passage.fate != :moved_to(@episode) { return false }
   match @outcome {
-    :granted => true
-    :quoted(quote) =>
-      quote.kept.any(kept => kept.passage == passage.id and kept.tenure.lasts_past(moment))
+    :granted | :bought => true
+    :quoted(quote) => (quote.rented_until is some(end) and moment < end)
+      or quote.kept.any(kept => kept.passage == passage.id and kept.tenure.lasts_past(moment))
   }
 }
 
@@ -33,11 +41,15 @@ pub spec fn words_owned(passages: [Passage], holdings: Holdings) -> Int {
   })
 }
 
+// Where a reader's old purchases leave them, before any sale.
 pub fn standing_in(episode: Episode, holdings: Holdings, grant_at_percent: Percent) -> Standing {
   claim result.episode == episode.listing.id and result.words == episode.words
   claim result.owned_words == words_owned(episode.passages, holdings)
   claim (result.outcome is :granted)
     == (100 * result.owned_words >= grant_at_percent * result.words)
+
+  claim result.outcome is not :bought
+  claim if result.outcome is :quoted(quote) { quote.rented_until is none }
 
   // The price is the list price of the words that the reader lacks, rounded down.
   claim if result.outcome is :quoted(quote) {
