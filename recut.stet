@@ -51,6 +51,7 @@ pub type Outcome = standings.Outcome
 pub type Quote = standings.Quote
 pub type Kept = standings.Kept
 pub type Refund = refunds.Refund
+pub type Receipt = sales.Receipt
 pub type Share = coins.Share
 
 // Amounts.

@@ -10,3 +10,15 @@ test "a whole conversion needs only the names that other projects can import" {
   expect statement == Statement { reader: "ann", episodes: [granted], refunds: [] }
   expect statement.can_read(storm, Moment.epoch())
 }
+
+test "so does a sale" {
+  map = PassageMap { passages: [], episodes: [Listing { id: "A", price: 6, added_words: 600 }] }
+  var converted = Conversion(Recut(map), Policy { effective_at: Moment.epoch() })
+  spent = Payment { paid: 8, promotional: 1 }
+  sale = Sale { id: "s1", reader: "ann", new_episode: "A", tenure: :owned, spent }
+  converted.record_sale(sale)
+
+  expect converted.record_sale(sale) fails SaleError.repeated_id("s1")
+  expect converted.statement("ann").sales
+    == [Receipt { sale: "s1", due: 6, overpaid: Payment { paid: 2, promotional: 1 } }]
+}

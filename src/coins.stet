@@ -1,4 +1,5 @@
-// Amounts, and the arithmetic of quotes. Text is measured in words, and money in whole coins.
+// Amounts, and the arithmetic of quotes and sales. Text is measured in words, and money in whole
+// coins.
 
 must not panic
 
@@ -38,4 +39,15 @@ pub proof fn owning_more_never_costs_more(list_price: Coins, less: Share, more: 
   require less.whole == more.whole, less.part <= more.part
 
   claim price_to_complete(list_price, more) <= price_to_complete(list_price, less)
+}
+
+// What's left of a payment once what's due is taken, from its paid coins first.
+pub fn overpayment(spent: Payment, due: Coins) -> Payment {
+  claim result.paid + result.promotional == max(spent.paid + spent.promotional - due, 0)
+  claim result.paid <= spent.paid and result.promotional <= spent.promotional
+  claim result.paid == 0 or result.promotional == spent.promotional
+
+  from_paid = min(due, spent.paid)
+  from_promotional = min(due - from_paid, spent.promotional)
+  Payment { paid: spent.paid - from_paid, promotional: spent.promotional - from_promotional }
 }

@@ -6,7 +6,7 @@ import ./editions { NewId, OldId, Passage, Recut }
 import ./policy { Policy }
 import ./purchases { Purchase, PurchaseId, ReaderId, Tenure, holdings_of }
 import ./refunds { Refund, refunds_of }
-import ./sales { Sale, apply_sales, is_offered }
+import ./sales { Receipt, Sale, apply_sales, is_offered }
 import ./standings { Standing, standing_in }
 
 must only panic explicitly
@@ -87,8 +87,14 @@ const year_10000 = Moment.from_seconds(253_402_300_800)
 fn ends_after_9999(tenure: Tenure) -> Bool { tenure is :rented_until(end) and end >= year_10000 }
 
 // What one reader has after the recut. `episodes` has every new episode, in the map's order,
-// and `refunds` follow the order of the purchases.
-pub data Statement is Json { reader: ReaderId, episodes: List<Standing>, refunds: List<Refund> }
+// and `refunds` follow the order of the purchases. `sales` are in the order recorded, or none if
+// the reader has none.
+pub data Statement is Json {
+  reader: ReaderId,
+  episodes: List<Standing>,
+  refunds: List<Refund>,
+  sales: List<Receipt>? = none,
+}
 
 pub type PurchaseError =
   | repeated_purchase(PurchaseId)
@@ -263,9 +269,9 @@ pub fn Conversion.statement(self, reader: ReaderId) -> Statement {
   holdings = holdings_of(@purchases_of(reader), @policy)
   var episodes =
     @recut.episodes.map(episode => standing_in(episode, holdings, @policy.grant_at_percent))
-  apply_sales(edit episodes, @sales_of(reader), @recut)
+  receipts = apply_sales(edit episodes, @sales_of(reader), @recut)
   refunds = refunds_of(@purchases_of(reader), @recut, @policy)
-  Statement { reader, episodes, refunds }
+  Statement { reader, episodes, refunds, sales: if receipts.is_empty() { none } else { receipts } }
 }
 
 // Whether the reader may read one of the map's passages in the new edition, without paying more.

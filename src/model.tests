@@ -7,7 +7,7 @@ import ./policy { Percent, Policy, Rentals }
 import ./purchases { Purchase, PurchaseId, ReaderId, Tenure }
 import ./refunds { Refund }
 import ./sample { day }
-import ./sales { Sale }
+import ./sales { Receipt, Sale }
 import ./standings { Kept, Outcome, Quote, Standing }
 
 // There are few of everything, so that passages and purchases often share an episode, and rentals
@@ -206,6 +206,39 @@ fn model_refunds(purchases: [Purchase], map: PassageMap, policy: Policy) -> List
   refunds
 }
 
+fn model_receipts(
+  sales: [Sale],
+  map: PassageMap,
+  purchases: [Purchase],
+  policy: Policy,
+) -> List<Receipt> {
+  var receipts = List<Receipt>()
+  for at, sale in sales {
+    listing =
+      map.episodes.first_where(listed => listed.id == sale.new_episode) else panic("unlisted")
+    was_bought =
+      sales[..at].any(earlier => earlier.new_episode == listing.id and earlier.tenure is :owned)
+    var due = 0
+    if not was_bought
+        and model_standing(listing, map, purchases, [], policy).outcome is :quoted(quote) {
+      due = if sale.tenure is :owned {
+        quote.price
+      } else {
+        quote.rental_price else panic("not for rent")
+      }
+    }
+
+    var left = sale.spent
+    for _ in 0..due {
+      if left.paid > 0 { left.paid -= 1 } else if left.promotional > 0 { left.promotional -= 1 }
+    }
+
+    receipts.push(Receipt { sale: sale.id, due, overpaid: left })
+  }
+
+  receipts
+}
+
 fn compare_with_model(map: PassageMap, purchases: [Purchase], sales: [Sale], policy: Policy) {
   // Sales and purchases take turns, though the model doesn't know which came first.
   var conversion = Conversion(Recut(map), policy)
@@ -229,6 +262,7 @@ fn compare_with_model(map: PassageMap, purchases: [Purchase], sales: [Sale], pol
       reader,
       episodes: map.episodes.map(listing => model_standing(listing, map, own, sold, policy)),
       refunds: model_refunds(own, map, policy),
+      sales: if sold.is_empty() { none } else { model_receipts(sold, map, own, policy) },
     }
 
     for moment in [day(1), day(2), day(3) - 1us, day(3), day(4) - 1us, day(4), day(255)] {

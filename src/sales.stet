@@ -1,7 +1,7 @@
-// Sales of the new edition, and what they unlock.
+// Sales of the new edition, what they unlock, and what was due for them.
 
 import json { Json }
-import ./coins { Payment }
+import ./coins { Coins, Payment, overpayment }
 import ./editions { NewId, Recut }
 import ./purchases { PurchaseId, ReaderId, Tenure }
 import ./standings { Outcome, Standing }
@@ -17,17 +17,35 @@ pub data Sale is Json {
   spent: Payment,
 }
 
+// `overpaid` is all that the store should give back of a sale, including any that it already has.
+pub data Receipt { sale: PurchaseId, due: Coins, overpaid: Payment }
+
 // Whether the map has the sale's episode, with a price for its tenure.
 pub spec fn is_offered(sale: Sale, recut: Recut) -> Bool {
   recut.positions.get(sale.new_episode) is some(at)
     and (sale.tenure is :owned or recut.map.episodes[at].rental_price is not none)
 }
 
-// Applies one reader's sales to their standings, which are in the map's order.
-pub fn apply_sales(edit standings: List<Standing>, sales: [Sale], recut: Recut) {
+// Applies one reader's sales to their standings, which are in the map's order. Each sale is
+// charged by the standing that the earlier ones left.
+pub fn apply_sales(edit standings: List<Standing>, sales: [Sale], recut: Recut) -> List<Receipt> {
+  var receipts = List<Receipt>()
   for sale in sales {
     edit outcome = standings[recut.positions[sale.new_episode]].outcome
+    due = due_for(outcome, sale.tenure)
+    receipts.push(Receipt { sale: sale.id, due, overpaid: overpayment(sale.spent, due) })
     unlock(edit outcome, sale.tenure)
+  }
+
+  receipts
+}
+
+fn due_for(outcome: Outcome, tenure: Tenure) -> Coins {
+  match (outcome, tenure) {
+    (:granted | :bought, _) => 0
+    (:quoted(quote), :owned) => quote.price
+    (:quoted(quote), :rented_until(_)) =>
+      quote.rental_price else panic("only offered rentals are recorded")
   }
 }
 

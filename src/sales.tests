@@ -2,12 +2,12 @@
 // So Ann owns 400 of B's 1,400 words and is granted C, and Bo rents old episode 2 until February 3.
 import json
 import time
-import ./coins { Coins }
 import ./conversion { Conversion, Statement }
 import ./editions { PassageId, PassageMap }
 import ./policy { Policy, Rentals }
 import ./purchases { Purchase }
 import ./sample { map_with_rentals, purchase }
+import ./standings { Quote }
 
 const example_policy: [u8] = embed "../example/policy.json"
 const example_purchases: Str = embed "../example/purchases.jsonl"
@@ -50,6 +50,14 @@ fn readable(statement: Statement, moment: Moment) -> List<PassageId> {
   with_no_records().recut.map.passages
     .filter(passage => statement.can_read(passage, moment))
     .map(passage => passage.id)
+}
+
+// For each of a reader's sales, what's due and the paid and promotional coins that were overpaid.
+fn charges(conversion: Conversion, reader: ReaderId) -> List<(Int, Int, Int)> {
+  receipts = conversion.statement(reader).sales else panic("{reader} has no sales")
+  receipts.map(
+    receipt => (Int(receipt.due), Int(receipt.overpaid.paid), Int(receipt.overpaid.promotional))
+  )
 }
 
 test "readers come in order of first appearance, whether in a purchase or a sale" {
@@ -100,6 +108,7 @@ test "an owned sale unlocks the episode for good, and changes nothing else" {
     == Standing { episode: "B", words: 1400, owned_words: 400, outcome: :bought }
   expect readable(ann, year_10000()) == ["storm", "wreck", "island", "sail"]
   expect ann.refunds.map(refund => refund.coins) == [Payment { paid: 2, promotional: 1 }]
+  expect charges(conversion, "ann") == [(10, 0, 0)]
   expect conversion.statement("bo") == example_with([]).statement("bo")
 }
 
@@ -116,13 +125,65 @@ test "a rented sale isn't upgraded, and the latest end counts" {
   )
   expect readable(renting, february(10) - 1us) == ["wreck", "island"]
   expect readable(renting, february(10)).is_empty()
+  expect charges(conversion, "cy") == [(7, 0, 0), (7, 0, 0)]
 
   conversion.record_sale(sale("s3", "cy", "B", :owned, paid: 14))
   expect conversion.statement("cy").episodes[1].outcome is :bought
+  expect charges(conversion, "cy") == [(7, 0, 0), (7, 0, 0), (14, 0, 0)]
 }
 
 test "a rented sale that ends before an old rental doesn't cut it short" {
   bo = example_with([sale("s1", "bo", "B", until(2), paid: 7)]).statement("bo")
   expect readable(bo, february(1)) == ["wreck", "island"]
   expect readable(bo, february(2)) == ["island"]
+}
+
+test "an old rental lowers a rental price only if it's upgraded" {
+  rental = sale("s1", "bo", "B", until(2), paid: 7)
+  expect charges(example_with([rental]), "bo") == [(7, 0, 0)]
+
+  upgraded = example_with([rental], :upgrade)
+  expect upgraded.statement("bo").episodes[1]
+    is Standing { owned_words: 1000, outcome: :quoted(Quote { price: 4, .. }), .. }
+  expect charges(upgraded, "bo") == [(2, 5, 0)]
+}
+
+test "what's due is taken from paid coins first, and the rest is overpaid" {
+  most = Int.max_value()
+  (paid, promotional, paid_back, promotional_back) = each(
+    (14, 0, 4, 0),
+    (12, 2, 2, 2),
+    (6, 8, 0, 4),
+    (0, 14, 0, 4),
+    (most, most, 9223372036854775797, most),
+  )
+
+  expect charges(example_with([sale("s1", "ann", "B", :owned, paid, promotional)]), "ann")
+    == [(10, paid_back, promotional_back)]
+}
+
+test "nothing is due for an episode that's already bought, or granted" {
+  conversion = example_with([
+    sale("s1", "ann", "B", :owned, paid: 10),
+    sale("s2", "ann", "B", :owned, paid: 7, promotional: 3),
+    sale("s3", "ann", "B", until(10), paid: 5),
+    sale("s4", "ann", "C", :owned, paid: 8),
+  ])
+
+  expect charges(conversion, "ann") == [(10, 0, 0), (0, 7, 3), (0, 5, 0), (0, 8, 0)]
+  expect conversion.statement("ann").episodes.map(standing => standing.outcome)
+    == [:granted, :bought, :granted]
+}
+
+test "a purchase that arrives late lowers what was due" {
+  var conversion = with_no_records()
+  conversion.record_sale(sale("s1", "ann", "B", :owned, paid: 8, promotional: 6))
+  expect charges(conversion, "ann") == [(14, 0, 0)]
+
+  conversion.record(purchase("p1", "1", :owned, paid: 10, promotional: 0))
+  expect charges(conversion, "ann") == [(10, 0, 4)]
+
+  conversion.record(purchase("p4", "2", :owned))
+  expect charges(conversion, "ann") == [(0, 8, 6)]
+  expect conversion.statement("ann").episodes[1].outcome is :granted
 }
