@@ -1,4 +1,4 @@
-// recut MAP POLICY [PURCHASES] [--reader ID]
+// recut MAP POLICY [PURCHASES] [--sales FILE] [--reader ID]
 //
 // Reads all of the input, and then prints each reader's statement as a line of JSON. So a mistake
 // anywhere in the input means that no statement is printed.
@@ -6,10 +6,11 @@ import cli
 import io
 import json
 import system
-import ./conversion { Conversion, PurchaseError }
+import ./conversion { Conversion, PurchaseError, SaleError }
 import ./editions { PassageMap, Recut }
 import ./policy { Policy }
 import ./purchases { Purchase, ReaderId }
+import ./sales { Sale }
 
 must only panic explicitly
 
@@ -18,11 +19,16 @@ data Options {
   map: cli.File,         // where each old passage went, as JSON
   policy: cli.File,      // the conversion policy, as JSON
   purchases: cli.File?,  // a JSON record on each line, or else standard input is read
+  sales: cli.File?,      // sales of the new edition, with a JSON record on each line
   reader: Text?,         // print only this reader's statement
 }
 
 Options is cli.Cli {
-  map as "MAP", policy as "POLICY", purchases as "PURCHASES", reader as "--reader ID"
+  map as "MAP",
+  policy as "POLICY",
+  purchases as "PURCHASES",
+  sales as "--sales FILE",
+  reader as "--reader ID"
 }
 
 // A mistake in what an input holds, and where it is.
@@ -42,26 +48,39 @@ fn read_policy(file: cli.File) -> Policy {
   }
 }
 
-fn record_purchases(edit conversion: Conversion, file: cli.File?) {
+fn record_each_line(
+  ledger: Str,
+  file: cli.File?,
+  record: fn([u8]) fails json.Error | PurchaseError | SaleError,
+) {
   var line_number = 0
   io.reader_or_stdin(file?.path()).each_line(line => {
     line_number += 1
     if line.trim().is_empty() { return }
-    conversion.record(json.decode_strict<Purchase>(line)) catch e {
+    record(line) catch e {
       message = match e {
         // The JSON reader sees one record at a time, so it takes each to be line 1.
         json.Error(unreadable) => "{unreadable}".replace("line 1: ", "")
         PurchaseError(refused) => "{refused}"
+        SaleError(refused) => "{refused}"
       }
 
-      fail Mistake { place: "line {line_number} of the purchases", message }
+      fail Mistake { place: "line {line_number} of the {ledger}", message }
     }
   })
 }
 
 fn read_conversion(options: Options) -> Conversion {
   var conversion = Conversion(read_recut(options.map), read_policy(options.policy))
-  record_purchases(edit conversion, options.purchases)
+  record_each_line(
+    "purchases",
+    options.purchases,
+    line => conversion.record(json.decode_strict<Purchase>(line)),
+  )
+  if options.sales is some(file) {
+    record_each_line("sales", file, line => conversion.record_sale(json.decode_strict<Sale>(line)))
+  }
+
   conversion
 }
 

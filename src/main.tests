@@ -7,10 +7,13 @@ import ./sample { map_with_rentals }
 const example_map: [u8] = embed "../example/map.json"
 const example_policy: [u8] = embed "../example/policy.json"
 const example_purchases: [u8] = embed "../example/purchases.jsonl"
+const example_sales: [u8] = embed "../example/sales.jsonl"
 const example_statements: Str = embed "../example/statements.jsonl"
 
 const bought =
   `{"id":"p","reader":"ann","episode":"3","tenure":"owned","spent":{"paid":3,"promotional":0}}`
+
+const sold = `{"id":"s1","reader":"ann","new_episode":"B","tenure":"owned","spent":{"paid":10,"promotional":0}}`
 
 fn with_example(scene: fn()) {
   scenarios.run(
@@ -256,8 +259,14 @@ test "a price, the recut's moment and the paid coins can't be left out" with sce
 
 test "a missing file or argument exits with 2" with scenarios {
   with_example(() => {
-    expect run_command(each("x policy purchases", "map x purchases", "map policy x"))
-      == CommandResult { exit_code: 2, stderr: "recut: \"x\": no such file or folder\n" }
+    expect run_command(
+      each(
+        "x policy purchases",
+        "map x purchases",
+        "map policy x",
+        "map policy purchases --sales x",
+      )
+    ) == CommandResult { exit_code: 2, stderr: "recut: \"x\": no such file or folder\n" }
     expect run_command("map").exit_code == 2
   })
 }
@@ -271,5 +280,111 @@ test "a quote has a rental price only if its episode does, lowered for owned wor
         .replace(`"price":14,`, `"price":14,"rental_price":7,`)
         .replace(`"price":8,`, `"price":8,"rental_price":4,`),
     }
+  })
+}
+
+test "a sale shows in its reader's statement, after the refunds" with scenarios {
+  (sales, overpaid) =
+    each((sold.bytes, `{"paid":0,"promotional":0}`), (example_sales, `{"paid":2,"promotional":2}`))
+
+  expected = CommandResult {
+    stdout: example_statements
+      .replace(`{"quoted":{"price":10,"kept":[{"passage":"wreck","tenure":"owned"}]}}`, `"bought"`)
+      .replace(
+        `"promotional":1}}]`,
+        `"promotional":1}}],"sales":[{"sale":"s1","due":10,"overpaid":BACK}]`,
+      )
+      .replace("BACK", overpaid),
+  }
+
+  with_example(() => {
+    write_file("sales", sales)
+    expect run_command("map policy purchases --sales sales") == expected
+    expect run_command("map policy --sales sales", input: example_purchases) == expected
+  })
+}
+
+test "a file with no sales changes nothing" with scenarios {
+  with_example(() => {
+    write_file("sales", each("", "\n \r\n"))
+    expect run_command("map policy purchases --sales sales")
+      == CommandResult { stdout: example_statements }
+  })
+}
+
+test "the command gives the library's statements, whatever the sales" (
+  drawn_sales: List<Sale>,
+  policy: Policy,
+) with scenarios {
+  map = json.decode<PassageMap>(map_with_rentals())
+  var conversion = Conversion(Recut(map), policy)
+  var input = ""
+  var first_refusal: (Text, CommandResult)? = none
+  for line in example_purchases.utf8_lossy().lines() {
+    conversion.record(json.decode<Purchase>(line))
+  }
+
+  for at, drawn in drawn_sales {
+    sale = Sale {
+      ..drawn,
+      id: PurchaseId("{at} {drawn.id}"),
+      reader: if at % 2 == 0 { drawn.reader } else { "ann" },
+      new_episode: map.episodes[drawn.spent.paid % map.episodes.size].id,
+    }
+
+    line = "{json.encode(sale)}\n"
+    conversion.record_sale(sale) catch e {
+      first_refusal = first_refusal
+        else (input + line, refusal("line {input.lines().size + 1} of the sales: {e}"))
+      continue
+    }
+
+    input.add(line)
+  }
+
+  with_example(() => {
+    write_file("map", map_with_rentals())
+    write_file("policy", json.encode(policy))
+    write_file("sales", input)
+    result = run_command("map policy purchases --sales sales")
+    expect result.exit_code == 0
+    expect result.stdout.lines().map(line => json.decode_strict<Statement>(line))
+      == conversion.readers().map(reader => conversion.statement(reader))
+    if first_refusal is some((refused, expected)) {
+      write_file("sales", refused)
+      expect run_command("map policy purchases --sales sales") == expected
+    }
+  })
+}
+
+fn rental_of(episode: Str, end: Str) -> Text {
+  sold
+    .replace("s1", "s2")
+    .replace("B", episode)
+    .replace(`"owned"`, `{"rented_until":"END"}`.replace("END", end))
+}
+
+test "a bad sale is reported with its line, and no statement is printed" with scenarios {
+  (second, message) = each(
+    (sold.replace("s1", "p1"), "a purchase or a sale already has the id p1"),
+    (sold, "a purchase or a sale already has the id s1"),
+    (sold.replace("s1", "s2").replace("B", "1"), "the map has no new episode 1"),
+    (rental_of("B", "9999-12-31T23:59:59-08:00"), "a rental must end by the end of 9999 in UTC"),
+    (rental_of("B", "2027-02-01T00:00:00Z"), "a rental must end after the recut"),
+    (rental_of("A", "2027-02-10T00:00:00Z"), "new episode A has no rental price"),
+    (
+      sold.replace("s1", "s2").replace("new_episode", "episode"),
+      "the name at column 27 isn't allowed here. Did you mean new_episode?",
+    ),
+    (sold.replace(`"tenure":"owned",`, ""), `"tenure": is needed`),
+    (sold.replace(":10", ":-1"), `"spent.paid": must be at least 0`),
+  )
+
+  with_example(() => {
+    write_file("map", map_with_rentals())
+    write_file("sales", "{sold}\n{second}\n")
+    expect run_command(
+      each("map policy purchases --sales sales", "map policy purchases --sales sales --reader bo")
+    ) == refusal("line 2 of the sales: {message}")
   })
 }
