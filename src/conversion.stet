@@ -6,7 +6,7 @@ import ./editions { NewId, OldId, Passage, Recut }
 import ./policy { Policy }
 import ./purchases { Purchase, PurchaseId, ReaderId, Tenure, holdings_of }
 import ./refunds { Refund, refunds_of }
-import ./sales { Receipt, Sale, apply_sales, is_offered }
+import ./sales { Receipt, Sale, apply_sales, follows_sales, is_offered, is_receipt_for }
 import ./standings { Standing, standing_in }
 
 must only panic explicitly
@@ -256,15 +256,27 @@ pub fn Conversion.record_sale(edit self, sale: Sale) fails SaleError {
 // A reader with no purchases is quoted the list price of everything.
 pub fn Conversion.statement(self, reader: ReaderId) -> Statement {
   spec purchases = @purchases_of(reader)
+  spec sales = @sales_of(reader)
 
   claim result.reader == reader
   claim result.episodes.size == @recut.episodes.size
   claim every at, episode in @recut.episodes {
-    result.episodes[at]
-      == standing_in(episode, holdings_of(purchases, @policy), @policy.grant_at_percent)
+    follows_sales(
+      result.episodes[at],
+      standing_in(episode, holdings_of(purchases, @policy), @policy.grant_at_percent),
+      sales,
+    )
   }
 
   claim result.refunds == refunds_of(purchases, @recut, @policy)
+  claim (result.sales is none) == sales.is_empty()
+  claim if result.sales is some(receipts) {
+    receipts.size == sales.size and every at, sale in sales {
+      spec episode = @recut.episodes[@recut.positions[sale.new_episode]]
+      spec earned = standing_in(episode, holdings_of(purchases, @policy), @policy.grant_at_percent)
+      is_receipt_for(receipts[at], sale, sales[..at], earned)
+    }
+  }
 
   holdings = holdings_of(@purchases_of(reader), @policy)
   var episodes =

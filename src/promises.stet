@@ -1,4 +1,4 @@
-// What a reader is promised, in terms of their purchase records, the map and their statement.
+// What a reader is promised, in terms of their purchases and sales, the map and their statement.
 
 import json
 import ./coins { Kind, coins_in }
@@ -11,6 +11,7 @@ import ./losses {
 import ./policy { Policy }
 import ./purchases { Purchase, ReaderId, owns, rents }
 import ./refunds { amounts_in, losses_in, refundable }
+import ./sales { buys, rents_out }
 import ./standings { Standing }
 
 spec fn owned_words(conversion: Conversion, reader: ReaderId, listing: Listing) -> Int {
@@ -40,6 +41,9 @@ pub proof fn grants_follow_the_policy(conversion: Conversion, reader: ReaderId, 
   claim standing.words == new_words(listing, conversion.recut.map.passages)
   claim standing.owned_words == owned_words(conversion, reader, listing)
   claim (standing.outcome is :granted) == owns_enough(conversion, reader, listing)
+  claim (standing.outcome is :bought)
+    == (buys(conversion.sales_of(reader), listing.id)
+      and not owns_enough(conversion, reader, listing))
 }
 
 // What a store is told when it asks about a passage of the new episode at `at`, whether it asks the
@@ -58,6 +62,12 @@ pub proof fn just_what_is_held_or_granted_can_be_read(
   spec is_entitled = owns(purchases, conversion.policy, passage.from)
     or rents(purchases, passage.from, max(moment, conversion.policy.effective_at))
     or owns_enough(conversion, reader, listing)
+    or buys(conversion.sales_of(reader), listing.id)
+    or rents_out(
+      conversion.sales_of(reader),
+      listing.id,
+      max(moment, conversion.policy.effective_at),
+    )
 
   require conversion.recut.map.passages.has(passage), passage.fate == :moved_to(listing.id)
 
@@ -155,7 +165,7 @@ pub proof fn nothing_else_is_kept(
   }
 }
 
-// Whether `without` is the same conversion, had the reader bought the same and rented nothing.
+// Whether `without` is the same conversion, had the reader rented none of the old episodes.
 spec fn leaves_out_rentals(without: Conversion, conversion: Conversion, reader: ReaderId) -> Bool {
   without.recut.map == conversion.recut.map
     and without.policy == conversion.policy
@@ -202,6 +212,7 @@ pub proof fn renting_is_not_owning(
   moment: Moment,
 ) {
   require conversion.policy.rentals is :keep, leaves_out_rentals(without, conversion, reader)
+  require without.sales_of(reader) == conversion.sales_of(reader)
   require conversion.recut.map.passages.has(passage)
   require not rents(conversion.purchases_of(reader), passage.from, moment)
 
@@ -244,6 +255,10 @@ pub proof fn only_renting_leaves_nothing(
   require conversion.policy.rentals is :keep, moment >= conversion.policy.effective_at
   require every purchase in conversion.purchases_of(reader) {
     purchase.tenure is :rented_until(end) and end <= moment
+  }
+
+  require every sale in conversion.sales_of(reader) {
+    sale.tenure is :rented_until(end) and end <= moment
   }
 
   claim not conversion.statement(reader).can_read(passage, moment)
@@ -462,6 +477,7 @@ pub proof fn other_readers_make_no_difference(
 ) {
   require identical(first.recut, second.recut), first.policy == second.policy
   require first.purchases_of(reader) == second.purchases_of(reader)
+  require first.sales_of(reader) == second.sales_of(reader)
 
   claim first.statement(reader) == second.statement(reader)
 }
@@ -477,6 +493,11 @@ pub proof fn no_time_is_after_9999(conversion: Conversion, reader: ReaderId, at:
         conversion.policy.effective_at < end < Moment.epoch() + 24h * 2_932_897
       }
     }
+  }
+
+  claim if conversion.statement(reader).episodes[at].outcome is :quoted(quote)
+      and quote.rented_until is some(end) {
+    conversion.policy.effective_at < end < Moment.epoch() + 24h * 2_932_897
   }
 }
 

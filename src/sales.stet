@@ -4,7 +4,7 @@ import json { Json }
 import ./coins { Coins, Payment, overpayment }
 import ./editions { NewId, Recut }
 import ./purchases { PurchaseId, ReaderId, Tenure }
-import ./standings { Outcome, Standing }
+import ./standings { Outcome, Quote, Standing }
 
 must only panic explicitly
 
@@ -26,11 +26,108 @@ pub spec fn is_offered(sale: Sale, recut: Recut) -> Bool {
     and (sale.tenure is :owned or recut.map.episodes[at].rental_price is not none)
 }
 
+// Whether one of these sales bought a new episode.
+pub spec fn buys(sales: [Sale], episode: NewId) -> Bool {
+  any sale in sales { sale.new_episode == episode and sale.tenure is :owned }
+}
+
+// Whether one of these sales is a rental of a new episode that hasn't ended at that moment.
+pub spec fn rents_out(sales: [Sale], episode: NewId, moment: Moment) -> Bool {
+  any sale in sales {
+    sale.new_episode == episode and sale.tenure is :rented_until(end) and moment < end
+  }
+}
+
+// Whether this is the latest end among these sales' rentals of an episode, or none if there are
+// none.
+pub spec fn is_latest_end(latest: Moment?, sales: [Sale], episode: NewId) -> Bool {
+  (every sale in sales {
+    if sale.new_episode == episode and sale.tenure is :rented_until(end) {
+      latest is some(last) and end <= last
+    }
+  })
+    and if latest is some(last) {
+      any sale in sales {
+        sale.new_episode == episode and sale.tenure == :rented_until(last)
+      }
+    } else {
+      true
+    }
+}
+
+// Whether these sales take a reader to `standing` from the one that their purchases earned.
+pub spec fn follows_sales(standing: Standing, earned: Standing, sales: [Sale]) -> Bool {
+  standing.episode == earned.episode
+    and standing.words == earned.words
+    and standing.owned_words == earned.owned_words
+    and match earned.outcome {
+      :granted | :bought => standing.outcome == earned.outcome
+      :quoted(_) if buys(sales, earned.episode) => standing.outcome is :bought
+      :quoted(first) => standing.outcome is :quoted(quote)
+        and quote.price == first.price
+        and quote.rental_price == first.rental_price
+        and quote.kept == first.kept
+        and is_latest_end(quote.rented_until, sales, earned.episode)
+    }
+}
+
+// Whether this is the receipt for a sale, given the earlier ones and what the purchases earned.
+pub spec fn is_receipt_for(
+  receipt: Receipt,
+  sale: Sale,
+  earlier: [Sale],
+  earned: Standing,
+) -> Bool {
+  receipt.sale == sale.id
+    and receipt.overpaid == overpayment(sale.spent, receipt.due)
+    and if earned.outcome is :quoted(quote) and not buys(earlier, sale.new_episode) {
+      if sale.tenure is :owned {
+        quote.price == receipt.due
+      } else {
+        quote.rental_price == receipt.due
+      }
+    } else {
+      receipt.due == 0
+    }
+}
+
 // Applies one reader's sales to their standings, which are in the map's order. Each sale is
 // charged by the standing that the earlier ones left.
 pub fn apply_sales(edit standings: List<Standing>, sales: [Sale], recut: Recut) -> List<Receipt> {
+  proved require standings.size == recut.map.episodes.size
+  proved require every sale in sales { is_offered(sale, recut) }
+  proved require every at, standing in standings {
+    standing.episode == recut.map.episodes[at].id
+      and if standing.outcome is :quoted(quote) {
+        quote.rented_until is none
+          and (quote.rental_price is none) == (recut.map.episodes[at].rental_price is none)
+      } else {
+        true
+      }
+  }
+
+  spec earned = old standings
+
+  claim standings.size == earned.size
+  claim every at, standing in standings { follows_sales(standing, earned[at], sales) }
+  claim result.size == sales.size
+  claim every at, sale in sales {
+    is_receipt_for(result[at], sale, sales[..at], earned[recut.positions[sale.new_episode]])
+  }
+
   var receipts = List<Receipt>()
-  for sale in sales {
+  for done, sale in sales {
+    invariant standings.size == earned.size and receipts.size == done
+    invariant every at, standing in standings { follows_sales(standing, earned[at], sales[..done]) }
+    invariant every at in 0..done {
+      is_receipt_for(
+        receipts[at],
+        sales[at],
+        sales[..at],
+        earned[recut.positions[sales[at].new_episode]],
+      )
+    }
+
     edit outcome = standings[recut.positions[sale.new_episode]].outcome
     due = due_for(outcome, sale.tenure)
     receipts.push(Receipt { sale: sale.id, due, overpaid: overpayment(sale.spent, due) })
@@ -41,11 +138,12 @@ pub fn apply_sales(edit standings: List<Standing>, sales: [Sale], recut: Recut) 
 }
 
 fn due_for(outcome: Outcome, tenure: Tenure) -> Coins {
+  proved require tenure is :owned or outcome is not :quoted(Quote { rental_price: none, .. })
+
   match (outcome, tenure) {
     (:granted | :bought, _) => 0
     (:quoted(quote), :owned) => quote.price
-    (:quoted(quote), :rented_until(_)) =>
-      quote.rental_price else panic("only offered rentals are recorded")
+    (:quoted(quote), :rented_until(_)) => quote.rental_price else never
   }
 }
 

@@ -7,7 +7,6 @@ import ./editions { PassageId, PassageMap }
 import ./policy { Policy, Rentals }
 import ./purchases { Purchase }
 import ./sample { map_with_rentals, purchase }
-import ./standings { Quote }
 
 const example_policy: [u8] = embed "../example/policy.json"
 const example_purchases: Str = embed "../example/purchases.jsonl"
