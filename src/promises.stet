@@ -11,8 +11,10 @@ import ./losses {
 import ./policy { Policy }
 import ./purchases { Purchase, ReaderId, owns, rents }
 import ./refunds { amounts_in, losses_in, refundable }
-import ./sales { buys, rents_out }
+import ./sales { Receipt, buys, is_latest_end, is_renting }
 import ./standings { Standing }
+
+part promises_sales
 
 spec fn owned_words(conversion: Conversion, reader: ReaderId, listing: Listing) -> Int {
   purchases = conversion.purchases_of(reader)
@@ -63,7 +65,7 @@ pub proof fn just_what_is_held_or_granted_can_be_read(
     or rents(purchases, passage.from, max(moment, conversion.policy.effective_at))
     or owns_enough(conversion, reader, listing)
     or buys(conversion.sales_of(reader), listing.id)
-    or rents_out(
+    or is_renting(
       conversion.sales_of(reader),
       listing.id,
       max(moment, conversion.policy.effective_at),

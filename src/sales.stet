@@ -32,7 +32,7 @@ pub spec fn buys(sales: [Sale], episode: NewId) -> Bool {
 }
 
 // Whether one of these sales is a rental of a new episode that hasn't ended at that moment.
-pub spec fn rents_out(sales: [Sale], episode: NewId, moment: Moment) -> Bool {
+pub spec fn is_renting(sales: [Sale], episode: NewId, moment: Moment) -> Bool {
   any sale in sales {
     sale.new_episode == episode and sale.tenure is :rented_until(end) and moment < end
   }

@@ -1,0 +1,285 @@
+// What a reader is promised of their sales in the new edition.
+
+part of promises
+
+spec fn receipts_of(statement: Statement) -> [Receipt] { statement.sales else [] }
+
+// Whether a price is the listed one for the words that the reader doesn't own, rounded down.
+spec fn is_lowered(price: Int, listed: Int, owned: Int, words: Int) -> Bool {
+  price * words <= listed * (words - owned) < (price + 1) * words
+}
+
+// Each of a reader's sales is listed, in the order recorded, and nothing else is.
+pub proof fn each_sale_is_listed(conversion: Conversion, reader: ReaderId) {
+  spec sales = conversion.sales_of(reader)
+  spec statement = conversion.statement(reader)
+
+  claim (statement.sales is none) == sales.is_empty()
+  claim receipts_of(statement).size == sales.size
+  claim every at, sale in sales {
+    receipts_of(statement)[at].sale == sale.id and sale.reader == reader
+  }
+}
+
+// So nothing that was overpaid is given back twice, to one reader or to two.
+pub proof fn no_sale_is_listed_twice(conversion: Conversion, reader: ReaderId, other: ReaderId) {
+  claim every at, receipt in receipts_of(conversion.statement(reader)) {
+    every other_at, others in receipts_of(conversion.statement(other)) {
+      if receipt.sale == others.sale { reader == other and at == other_at }
+    }
+  }
+}
+
+// Nothing is due for an episode that's granted or already bought. Otherwise it's the price of the
+// words that all of the reader's purchases leave them lacking.
+pub proof fn what_is_due(conversion: Conversion, reader: ReaderId, at: Size, listing: Listing) {
+  spec sales = conversion.sales_of(reader)
+
+  require at < sales.size
+  require conversion.recut.map.episodes.has(listing), listing.id == sales[at].new_episode
+
+  spec due = receipts_of(conversion.statement(reader))[at].due
+  spec owned = owned_words(conversion, reader, listing)
+  spec words = new_words(listing, conversion.recut.map.passages)
+
+  claim if owns_enough(conversion, reader, listing) or buys(sales[..at], listing.id) {
+    due == 0
+  } else if sales[at].tenure is :owned {
+    is_lowered(due, listing.price, owned, words)
+  } else {
+    listing.rental_price is some(listed) and is_lowered(due, listed, owned, words)
+  }
+
+  grants_follow_the_policy(conversion, reader, conversion.recut.positions[listing.id])
+}
+
+// A quote has the same prices, whatever the reader has rented, and shows when their rentals end.
+pub proof fn what_is_quoted(conversion: Conversion, reader: ReaderId, at: Size) {
+  require at < conversion.recut.map.episodes.size
+
+  spec listing = conversion.recut.map.episodes[at]
+  spec owned = owned_words(conversion, reader, listing)
+  spec words = new_words(listing, conversion.recut.map.passages)
+
+  claim if conversion.statement(reader).episodes[at].outcome is :quoted(quote) {
+    is_lowered(quote.price, listing.price, owned, words)
+      and is_latest_end(quote.rented_until, conversion.sales_of(reader), listing.id)
+      and if listing.rental_price is some(listed) {
+        quote.rental_price is some(price) and is_lowered(price, listed, owned, words)
+      } else {
+        quote.rental_price is none
+      }
+  }
+
+  grants_follow_the_policy(conversion, reader, at)
+}
+
+// The store keeps what was due, or all that was spent if that's less, and takes paid coins first.
+pub proof fn a_sale_costs_no_more_than_was_due(conversion: Conversion, reader: ReaderId, at: Size) {
+  require at < conversion.sales_of(reader).size
+
+  spec spent = conversion.sales_of(reader)[at].spent
+  spec receipt = receipts_of(conversion.statement(reader))[at]
+  spec paid = spent.paid - receipt.overpaid.paid
+  spec promotional = spent.promotional - receipt.overpaid.promotional
+
+  claim paid + promotional == min(receipt.due, spent.paid + spent.promotional)
+  claim paid >= 0 and promotional >= 0
+  claim paid == min(receipt.due, spent.paid)
+}
+
+// What's due doesn't depend on what anything cost, so promotional coins, wherever they were spent,
+// never change the paid coins that a sale overpaid.
+pub proof fn promotional_coins_change_no_paid_ones(
+  first: Conversion,
+  second: Conversion,
+  reader: ReaderId,
+  at: Size,
+) {
+  spec sales = first.sales_of(reader)
+  spec others = second.sales_of(reader)
+
+  require identical(first.recut, second.recut), first.policy == second.policy
+  require spend_alike(first.purchases_of(reader), second.purchases_of(reader), :paid)
+  require sales.size == others.size, at < sales.size
+  require every index, sale in sales {
+    sale.new_episode == others[index].new_episode
+      and sale.tenure == others[index].tenure
+      and sale.spent.paid == others[index].spent.paid
+  }
+
+  claim receipts_of(first.statement(reader))[at].overpaid.paid
+    == receipts_of(second.statement(reader))[at].overpaid.paid
+
+  spec listing = first.recut.map.episodes[first.recut.positions[sales[at].new_episode]]
+  prove every episode: OldId {
+    owns(first.purchases_of(reader), first.policy, episode)
+      == owns(second.purchases_of(reader), second.policy, episode)
+  }
+
+  prove buys(sales[..at], listing.id) == buys(others[..at], listing.id)
+  what_is_due(first, reader, at, listing)
+  what_is_due(second, reader, at, listing)
+  prove owned_words(first, reader, listing) == owned_words(second, reader, listing)
+  prove receipts_of(first.statement(reader))[at].due
+    == receipts_of(second.statement(reader))[at].due
+  a_sale_costs_no_more_than_was_due(first, reader, at)
+  a_sale_costs_no_more_than_was_due(second, reader, at)
+}
+
+// Sales change nothing that comes from old purchases.
+pub proof fn sales_leave_purchases_alone(
+  first: Conversion,
+  second: Conversion,
+  reader: ReaderId,
+  at: Size,
+) {
+  require identical(first.recut, second.recut), first.policy == second.policy
+  require first.purchases_of(reader) == second.purchases_of(reader)
+
+  claim first.statement(reader).refunds == second.statement(reader).refunds
+  claim if at < first.recut.episodes.size {
+    spec standing = first.statement(reader).episodes[at]
+    spec other = second.statement(reader).episodes[at]
+    standing.owned_words == other.owned_words
+      and (standing.outcome is :granted) == (other.outcome is :granted)
+      and if standing.outcome is :quoted(quote) and other.outcome is :quoted(other_quote) {
+        quote.kept == other_quote.kept
+          and quote.price == other_quote.price
+          and quote.rental_price == other_quote.rental_price
+      } else {
+        true
+      }
+  }
+}
+
+// Whether `later` is `earlier`, once any more purchases and sales have been recorded for the
+// reader.
+spec fn comes_after(later: Conversion, earlier: Conversion, reader: ReaderId) -> Bool {
+  identical(earlier.recut, later.recut)
+    and earlier.policy == later.policy
+    and earlier.purchases_of(reader).is_prefix_of(later.purchases_of(reader))
+    and earlier.sales_of(reader).is_prefix_of(later.sales_of(reader))
+}
+
+proof fn owned_words_only_grow(
+  earlier: Conversion,
+  later: Conversion,
+  reader: ReaderId,
+  listing: Listing,
+) {
+  require comes_after(later, earlier, reader)
+
+  claim owned_words(earlier, reader, listing) <= owned_words(later, reader, listing)
+
+  prove every episode: OldId {
+    if owns(earlier.purchases_of(reader), earlier.policy, episode) {
+      owns(later.purchases_of(reader), later.policy, episode)
+    }
+  }
+}
+
+pub proof fn later_records_take_no_text_away(
+  earlier: Conversion,
+  later: Conversion,
+  reader: ReaderId,
+  passage: Passage,
+  moment: Moment,
+) {
+  require comes_after(later, earlier, reader), earlier.recut.map.passages.has(passage)
+
+  claim if earlier.statement(reader).can_read(passage, moment) {
+    later.statement(reader).can_read(passage, moment)
+  }
+
+  if earlier.recut.map.episodes.find_where(listing => passage.fate == :moved_to(listing.id))
+      is some(at) {
+    owned_words_only_grow(earlier, later, reader, earlier.recut.map.episodes[at])
+    just_what_is_held_or_granted_can_be_read(earlier, reader, at, passage, moment)
+    just_what_is_held_or_granted_can_be_read(later, reader, at, passage, moment)
+  }
+}
+
+// This covers an episode's added text too, which isn't in any passage.
+pub proof fn later_records_lock_no_episode(
+  earlier: Conversion,
+  later: Conversion,
+  reader: ReaderId,
+  at: Size,
+) {
+  require comes_after(later, earlier, reader), at < earlier.recut.map.episodes.size
+
+  claim if later.statement(reader).episodes[at].outcome is :quoted(quote) {
+    earlier.statement(reader).episodes[at].outcome is :quoted(first)
+      and if first.rented_until is some(end) {
+        quote.rented_until is some(last) and end <= last
+      } else {
+        true
+      }
+  }
+
+  owned_words_only_grow(earlier, later, reader, earlier.recut.map.episodes[at])
+  grants_follow_the_policy(earlier, reader, at)
+  grants_follow_the_policy(later, reader, at)
+  what_is_quoted(earlier, reader, at)
+  what_is_quoted(later, reader, at)
+}
+
+// The store may have given back what was overpaid so far, and never has to ask for it again.
+pub proof fn later_records_lower_no_overpayment(
+  earlier: Conversion,
+  later: Conversion,
+  reader: ReaderId,
+  at: Size,
+) {
+  require comes_after(later, earlier, reader), at < earlier.sales_of(reader).size
+
+  spec before = receipts_of(earlier.statement(reader))[at]
+  spec after = receipts_of(later.statement(reader))[at]
+
+  claim after.sale == before.sale and after.due <= before.due
+  claim after.overpaid.paid >= before.overpaid.paid
+  claim after.overpaid.promotional >= before.overpaid.promotional
+
+  spec sale = earlier.sales_of(reader)[at]
+  spec listing = earlier.recut.map.episodes[earlier.recut.positions[sale.new_episode]]
+  prove later.sales_of(reader)[..at] == earlier.sales_of(reader)[..at]
+  owned_words_only_grow(earlier, later, reader, listing)
+  what_is_due(earlier, reader, at, listing)
+  what_is_due(later, reader, at, listing)
+}
+
+// Under any policy, a reader's rentals of a new episode don't make it theirs, and once those have
+// ended it's as if it was never rented. `without` has just the sales that bought an episode.
+pub proof fn a_rented_sale_only_lasts_until_its_end(
+  conversion: Conversion,
+  without: Conversion,
+  reader: ReaderId,
+  at: Size,
+  passage: Passage,
+  moment: Moment,
+) {
+  require identical(conversion.recut, without.recut), conversion.policy == without.policy
+  require without.purchases_of(reader) == conversion.purchases_of(reader)
+  require without.sales_of(reader)
+    == conversion.sales_of(reader).filter(sale => sale.tenure is :owned)
+  require at < conversion.recut.map.episodes.size
+
+  spec episode = conversion.recut.map.episodes[at].id
+  spec outcome = conversion.statement(reader).episodes[at].outcome
+  spec plain = without.statement(reader).episodes[at].outcome
+
+  claim (outcome is :granted) == (plain is :granted) and (outcome is :bought) == (plain is :bought)
+  claim if conversion.recut.map.passages.has(passage)
+      and passage.fate == :moved_to(episode)
+      and not is_renting(conversion.sales_of(reader), episode, moment) {
+    conversion.statement(reader).can_read(passage, moment)
+      == without.statement(reader).can_read(passage, moment)
+  }
+
+  prove buys(without.sales_of(reader), episode) == buys(conversion.sales_of(reader), episode)
+  if conversion.recut.map.passages.has(passage) and passage.fate == :moved_to(episode) {
+    just_what_is_held_or_granted_can_be_read(conversion, reader, at, passage, moment)
+    just_what_is_held_or_granted_can_be_read(without, reader, at, passage, moment)
+  }
+}
