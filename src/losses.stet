@@ -66,6 +66,8 @@ pub fn refund_each(losses: [Loss], rounding: Rounding) -> List<Coins> {
     // The total may have a smaller denominator than the spec's, but is worth just the same.
     invariant total.amount().is_worth(exact_total(losses[..at]))
     invariant given.value() == refunds.sum()
+
+    // So the refunds so far are those that the losses so far would get alone.
     invariant are_rounded_once(refunds, losses[..at], rounding)
 
     spec before = total.amount()

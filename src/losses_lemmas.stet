@@ -40,6 +40,7 @@ pub proof fn losses_settle_refunds(
 
   claim first.is_prefix_of(second)
 
+  // Both lists' running totals are roundings of the same amounts.
   prove every count in 0..=losses.size { first[..count].sum() == second[..count].sum() } by {
     rounding_has_one_answer(
       first[..count].sum(),
