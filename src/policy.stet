@@ -22,5 +22,5 @@ claim every moment: Moment {
 // This can't be 0, which would grant every episode to everyone.
 pub type Percent = Int where 1 <= it <= 100
 
-// Whether a running rental keeps its end, or becomes ownership.
+// Whether a running rental of an old episode keeps its end, or becomes ownership.
 pub type Rentals = keep | upgrade

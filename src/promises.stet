@@ -192,7 +192,7 @@ pub proof fn rentals_earn_nothing(
   claim standing.owned_words == plain.owned_words
   claim (standing.outcome is :granted) == (plain.outcome is :granted)
   claim if standing.outcome is :quoted(quote) and plain.outcome is :quoted(plain_quote) {
-    quote.price == plain_quote.price
+    quote.price == plain_quote.price and quote.rental_price == plain_quote.rental_price
   }
 
   prove every episode: OldId {
@@ -202,6 +202,15 @@ pub proof fn rentals_earn_nothing(
 
   grants_follow_the_policy(conversion, reader, at)
   grants_follow_the_policy(without, reader, at)
+  what_is_quoted(conversion, reader, at)
+  what_is_quoted(without, reader, at)
+
+  spec listing = conversion.recut.map.episodes[at]
+  spec owned = owned_words(conversion, reader, listing)
+  spec words = new_words(listing, conversion.recut.map.passages)
+  prove owned_words(without, reader, listing) == owned
+  lowering_has_one_answer(listing.price, owned, words)
+  if listing.rental_price is some(listed) { lowering_has_one_answer(listed, owned, words) }
 }
 
 // Unless rentals are upgraded, once those of a passage have ended it's as if it was never rented.
@@ -408,7 +417,7 @@ spec fn spend_alike(first: [Purchase], second: [Purchase], kind: Kind) -> Bool {
   }
 }
 
-// What a reader spent in one kind of coin never changes what they get back in the other.
+// What a reader spent in one kind of coin never changes their refunds in the other.
 pub proof fn kinds_of_coin_are_kept_apart(
   first: Conversion,
   second: Conversion,

@@ -9,6 +9,14 @@ spec fn is_lowered(price: Int, listed: Int, owned: Int, words: Int) -> Bool {
   price * words <= listed * (words - owned) < (price + 1) * words
 }
 
+proof fn lowering_has_one_answer(listed: Int, owned: Int, words: Int) {
+  claim every first: Int, second: Int {
+    if is_lowered(first, listed, owned, words) and is_lowered(second, listed, owned, words) {
+      first == second
+    }
+  }
+}
+
 // Each of a reader's sales is listed, in the order recorded, and nothing else is.
 pub proof fn each_sale_is_listed(conversion: Conversion, reader: ReaderId) {
   spec sales = conversion.sales_of(reader)
