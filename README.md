@@ -1,6 +1,6 @@
 # Purchased Episodes Recut
 
-A library that carries readers' purchases into a serial novel whose episodes have been split, merged or withdrawn. For each reader, it measures how much of each new episode they own, grants the episode or quotes a price to complete it, and works out refunds for withdrawn text. It only computes: your store moves the coins and unlocks the text.
+A library that carries readers' purchases into a serial novel whose episodes have been split, merged or withdrawn. For each reader, it measures how much of each new episode they own, grants the episode or quotes a price to complete it, and works out refunds for withdrawn text. It also records what they buy and rent in the new edition, and checks what they were charged. It only computes: your store moves the coins and unlocks the text.
 
 It handles one recut. A purchase names a whole old episode, so the parts of episodes that one recut leaves a reader with can't be fed into another.
 
@@ -8,6 +8,7 @@ It handles one recut. A purchase names a whole old episode, so the parts of epis
     stet build
     tmp/main example/map.json example/policy.json example/purchases.jsonl
     tmp/main example/map.json example/policy.json --reader ann < example/purchases.jsonl
+    tmp/main example/map.json example/policy.json example/purchases.jsonl --sales example/sales.jsonl
 
 It prints a statement for each reader, as a line of JSON. Here is Ann's, laid out:
 
@@ -21,14 +22,16 @@ It prints a statement for each reader, as a line of JSON. Here is Ann's, laid ou
        {"purchase": "p3", "withdrawn": {"part": 250, "whole": 1000},
         "coins": {"paid": 2, "promotional": 1}}]}
 
-`kept` is what she may read of an episode without paying its quote. The command exits with 1 for a mistake in the input, with 2 for a wrong argument or a file that it can't read, and with 3 if statements couldn't be written, as on a full disk. If they go to a pipe that's been closed, as by `| head`, it stops quietly with 141. It prints no statement until all of the input has been accepted.
+`kept` is what her old purchases let her read of an episode without paying its quote. A field that doesn't apply is left out. The command exits with 1 for a mistake in the input, with 2 for a wrong argument or a file that it can't read, and with 3 if statements couldn't be written, as on a full disk. If they go to a pipe that's been closed, as by `| head`, it stops quietly with 141. It prints no statement until all of the input has been accepted.
 
 ## The inputs
 example/ has one of each.
 
-**The map** cuts all of the old text into `passages`, at the episode breaks of both editions. Each has an `id`, its `words`, the old episode that it's `from`, and a `fate`, which is `{"moved_to": NEW_EPISODE}` or `"withdrawn"`. Each of the new `episodes` has an `id`, a list `price` in coins and, if it has new text, `added_words`.
+**The map** cuts all of the old text into `passages`, at the episode breaks of both editions. Each has an `id`, its `words`, the old episode that it's `from`, and a `fate`, which is `{"moved_to": NEW_EPISODE}` or `"withdrawn"`. Each of the new `episodes` has an `id`, a list `price` in coins, a `rental_price` if it can be rented and, if it has new text, `added_words`.
 
 **A purchase** has an `id`, a `reader`, an old `episode`, the `paid` and `promotional` coins that were `spent`, and a `tenure`, which is `"owned"` or `{"rented_until": TIME}`. A rental must end by the end of 9999 in UTC, since RFC 3339 can't write a later time. One that doesn't is refused under any policy, so write "forever" as `9999-12-31T23:59:59Z`, and not as `9999-12-31T23:59:59-08:00`.
+
+**A sale** has a purchase's fields, but with `new_episode` in place of `episode`. No two purchases or sales may share an `id`. A rented sale must be of an episode with a rental price, and must end after the recut and by the end of 9999 in UTC. The command reads the sales after the purchases.
 
 **The policy** has these fields:
 
@@ -36,7 +39,7 @@ example/ has one of each.
 |-|-|-|
 | `effective_at` | required | When the recut happens, in RFC 3339. Rentals that have ended by then count for nothing. |
 | `grant_at_percent` | `100` | A reader who owns at least this much of an episode, from 1 to 100, is granted all of it. |
-| `rentals` | `"keep"` | With `"keep"`, rented passages can be read until the rental ends. With `"upgrade"`, running rentals become ownership. |
+| `rentals` | `"keep"` | With `"keep"`, rented passages can be read until the rental ends. With `"upgrade"`, running rentals of old episodes become ownership. |
 | `refund_rounding` | `"down"` | Whether a reader's total refund, in each kind of coin, is rounded `"down"` or `"up"` to whole coins. |
 
 ## Refunds
@@ -44,27 +47,61 @@ A purchase's exact share is what it spent, times its withdrawn words, divided by
 
 A reader's total doesn't depend on the order, but which purchase gets an odd coin does. If you run it again after paying some refunds, keep the purchases in the same order, and add new ones at the end.
 
+## Sales
+Ann's quote for B, above, is 10 coins. Say that the store charges her the list price of 14 by mistake. It records that in example/sales.jsonl:
+
+    {"id": "s1", "reader": "ann", "new_episode": "B", "tenure": "owned", "spent": {"paid": 12, "promotional": 2}}
+
+With `--sales example/sales.jsonl`, her statement says that B is hers for good, and that the store owes her 4 coins:
+
+    {"reader": "ann",
+     "episodes": [
+       {"episode": "A", "words": 600, "owned_words": 600, "outcome": "granted"},
+       {"episode": "B", "words": 1400, "owned_words": 400, "outcome": "bought"},
+       {"episode": "C", "words": 800, "owned_words": 750, "outcome": "granted"}],
+     "refunds": [
+       {"purchase": "p3", "withdrawn": {"part": 250, "whole": 1000},
+        "coins": {"paid": 2, "promotional": 1}}],
+     "sales": [
+       {"sale": "s1", "due": 10, "overpaid": {"paid": 2, "promotional": 2}}]}
+
+If B had a `rental_price` of 7, her quote would have one of 5, lowered for her owned words as the price is. Renting it instead would leave it quoted, and let her read all of it before `rented_until`, the latest end among her rentals of it:
+
+    {"quoted": {"price": 10, "rental_price": 5, "kept": [{"passage": "wreck", "tenure": "owned"}],
+      "rented_until": "2027-02-10T00:00:00.000Z"}}
+
+- The policy never upgrades these rentals, and they lower no price. `owned_words`, `kept` and refunds come from old purchases alone, and an episode that's granted stays `"granted"`.
+- Nothing is due if the episode is granted, or an earlier sale bought it. Otherwise what's due is the price, or the rental price, that all of the reader's purchases earn, even those recorded after the sale. Each renewal is due in full.
+- What's due is taken from the sale's paid coins first. What's left of each kind is `overpaid`. A sale that spent less than was due counts in full, and nobody owes anything.
+
+`overpaid` is the sale's total so far, and a purchase that arrives late can raise it. So remember what you've given back for each sale's id, and give back the difference. Keep the sales in the same order, and add new ones at the end.
+
 ## The library
-Add this folder to your project with `stet add DIR publisher/recut`, and write `import publisher/recut`. recut.stet lists its types, and example/demo.stet is a whole program to start from. With a `PassageMap`, a `Policy` and some `Purchase`s:
+Add this folder to your project with `stet add DIR publisher/recut`, and write `import publisher/recut`. recut.stet lists its types, and example/demo.stet is a whole program to start from. With a `PassageMap`, a `Policy`, and some `Purchase`s and `Sale`s, which may be recorded in any mix:
 
     var conversion = recut.Conversion(recut.Recut(map), policy)  // This may fail with a MapError.
     for purchase in purchases { conversion.record(purchase) }    // This may fail with a PurchaseError.
+    for sale in sales { conversion.record_sale(sale) }           // This may fail with a SaleError.
     statement = conversion.statement("ann")
 
 `conversion.readers()` lists the readers, and `statement.can_read(passage, moment)` says whether one may read a passage of the map. Each standing in `statement.episodes` has the same method, for its own episode.
 
 ## What's proved
-These hold for every map, policy and purchase that the library accepts. Most are stated in src/promises.stet, src/losses.stet and src/coins.stet.
-- `can_read` says yes to a passage of the map exactly when it's still published and the reader owns it, is still renting it, or is granted its episode. A quote's `kept` gives the same answer. So does the standing of the passage's episode, and every other standing says no.
-- An episode is granted exactly when the reader owns the policy's share of its words. Otherwise its quote is the list price of the words that they don't own, rounded down, so owned text is never charged for.
-- Unless the policy upgrades rentals, a reader has the same owned words, grants and prices as if they had rented nothing, whatever they also bought. Once a passage's rentals end, they can read it only if they could have without renting. Each tenure in `kept` is one from their own records of that passage.
+These hold for every map, policy, purchase and sale that the library accepts. Most are stated in src/promises.stet, src/promises_sales.stet, src/losses.stet and src/coins.stet.
+- `can_read` says yes to a passage of the map exactly when it's still published and the reader owns it, is still renting it, or is granted, has bought or is still renting its new episode. The standing of the passage's episode gives the same answer, and every other standing says no. A quote's `kept` has just the passages that the reader holds by old purchases, and its `rented_until` is the latest end among their rented sales of that episode.
+- An episode is granted exactly when the reader owns the policy's share of its words. Otherwise it's bought exactly when a sale of theirs bought it. Otherwise its quote is the list price of the words that they don't own, rounded down, so owned text is never charged for. It has a rental price exactly when the episode does, lowered in the same way.
+- Unless the policy upgrades rentals, a reader has the same owned words, grants and prices as if they had rented no old episode, whatever they also bought. Once those rentals of a passage end, they can read it only if they could have without them. Each tenure in `kept` is one from their own records of that passage.
+- Under any policy, renting a new episode never makes it granted or bought. Once those rentals end, the reader can read a passage of it only if they could have without them. No sale changes owned words, grants, a quote's prices or `kept`, or refunds.
 - A `Policy` that gives only its moment grants at 100%, keeps rentals as rentals and rounds refunds down.
 - Each purchase that lost text has just one refund in its reader's statement, and none in anyone else's, unless it's a rental that had ended. No other purchase has one. Refunds are in the order of their purchases.
 - In each kind of coin, a reader's refunds add up to their exact withdrawn share, rounded once, as the policy says. So do the first few, however many are taken. The total is the same in any order of the purchases, and a later purchase never changes an earlier refund.
 - In each kind of coin, a refund is less than one coin from its own exact share, and never more than its purchase spent. A wholly withdrawn purchase gets back exactly what it spent.
-- What a reader spent in one kind of coin never changes what they get back in the other.
-- Recording a purchase changes no other reader's purchases, and a statement is worked out from its own reader's alone. `readers()` lists everyone who has a purchase once, in order of first appearance, and nobody else.
-- A purchase is refused only if its id was already recorded, its episode isn't in the map or it's a rental that ends after 9999 in UTC, and then nothing changes. A map is refused only if it repeats an id, moves a passage to an unlisted episode, or has an episode that's empty or too long to count in 64 bits. Each of those is always refused.
+- What a reader spent in one kind of coin never changes their refunds for withdrawn text in the other.
+- Each sale is listed just once, in its own reader's statement, in the order recorded. What's due is as Sales says above.
+- What a sale spent, less what's overpaid, is what was due, or all that it spent if that's less, with paid coins taken first. No more of a kind is overpaid than it spent, and promotional coins never change the paid coins that are overpaid.
+- No later purchase or sale takes away a passage that could be read, puts a granted or bought episode back on quote, brings a `rented_until` forward, or lowers what a sale overpaid in either kind.
+- Recording a purchase or a sale changes no other reader's records, and a statement is worked out from its own reader's alone. `readers()` lists everyone who has a purchase or a sale once, in order of first appearance, and nobody else.
+- A purchase is refused only if its id is already a purchase's or a sale's, its episode isn't in the map or it's a rental that ends after 9999 in UTC. A sale is refused only for those reasons, or as a rental that ends at or before the recut or whose episode has no rental price. A refusal changes nothing. A map is refused only if it repeats an id, moves a passage to an unlisted episode, or has an episode that's empty or too long to count in 64 bits. Each of those is always refused.
 - Every time in a statement is after the recut, and no later than the end of 9999 in UTC.
 - A statement that's written as JSON reads back in Stet as the same statement. The function that prints for the command, if it succeeds, has printed the statement of each reader that it was given, in order, and nothing else.
 
@@ -72,14 +109,14 @@ The proofs don't cover how the command reads its input or chooses its readers. T
 
 ## What's checked at run time
 - That an old episode has some words, which only a bug could make false. It's the one `panic` in the code.
-- That the count of lines in the purchases fits in 64 bits.
+- That the count of lines in the purchases or the sales fits in 64 bits.
 - The ranges of the numbers that come in, such as that coins aren't negative.
 
 ## What's only tested
 - Reading the inputs' JSON, including which fields may be left out and what they then mean, and the names and layout of a statement's JSON.
 - Which error a refusal gives, and which comes first, and the command's messages and exit codes. test/lost_output.sh tries a full disk and a closed pipe.
-- That the command records every purchase and asks for every reader's statement. Its output is compared with the library's on generated purchases and policies.
+- That the command records every purchase and sale, and asks for every reader's statement. Its output is compared with the library's on generated purchases, sales and policies.
 - The order of the passages in `kept`. Whole statements, and `can_read`'s answers, are compared with a slow model that follows each word.
-- Size: test/long_serial.sh converts 2.25 million purchases by 3,000 readers into 1,200 episodes. That takes about 4 seconds and 600 MB, since all the purchases are held in memory. Exact totals cost more as a reader's episodes have more different lengths. test/many_lengths.sh has as many purchases, of 1,500 episodes that all lose text and whose lengths are different primes, and converting those takes about 9 seconds.
+- Size: test/long_serial.sh converts 2.25 million purchases by 3,000 readers into 1,200 episodes. That takes about 4 seconds and 600 MB, since all the purchases are held in memory. Exact totals cost more as a reader's episodes have more different lengths. test/many_lengths.sh has as many purchases, of 1,500 episodes that all lose text and whose lengths are different primes, and converting those takes about 9 seconds. test/million_sales.sh adds a million sales to the first serial, which takes about half as long again, and 900 MB.
 
-The library never sees the text, so it can't tell if the map leaves out a passage or miscounts its words. Nor can the command tell that the purchases were cut off at the end of a line, which would quote readers for text that they own. So if they come through a pipe, check that the program that wrote them succeeded.
+The library never sees the text, so it can't tell if the map leaves out a passage or miscounts its words. Nor can the command tell that the purchases or the sales were cut off at the end of a line, which would quote readers for text that they own. So if they come through a pipe, check that the program that wrote them succeeded.

@@ -11,7 +11,7 @@ test "a whole conversion needs only the names that other projects can import" {
   expect statement.can_read(storm, Moment.epoch())
 }
 
-test "so does a sale" {
+test "a sale needs only the names that other projects can import" {
   map = PassageMap { passages: [], episodes: [Listing { id: "A", price: 6, added_words: 600 }] }
   var converted = Conversion(Recut(map), Policy { effective_at: Moment.epoch() })
   spent = Payment { paid: 8, promotional: 1 }
