@@ -41,14 +41,7 @@ pub proof fn losses_settle_refunds(
   claim first.is_prefix_of(second)
 
   // Both lists' running totals are roundings of the same amounts.
-  prove every count in 0..=losses.size { first[..count].sum() == second[..count].sum() } by {
-    rounding_has_one_answer(
-      first[..count].sum(),
-      second[..count].sum(),
-      exact_total(losses[..count]),
-      rounding,
-    )
-  }
+  prove every count in 0..=losses.size { first[..count].sum() == second[..count].sum() }
 
   prove every at in 0..losses.size { first[at] == second[at] }
 }

@@ -208,9 +208,7 @@ pub proof fn rentals_earn_nothing(
   spec listing = conversion.recut.map.episodes[at]
   spec owned = owned_words(conversion, reader, listing)
   spec words = new_words(listing, conversion.recut.map.passages)
-  prove owned_words(without, reader, listing) == owned
   lowering_has_one_answer(listing.price, owned, words)
-  if listing.rental_price is some(listed) { lowering_has_one_answer(listed, owned, words) }
 }
 
 // Unless rentals are upgraded, once those of a passage have ended it's as if it was never rented.
