@@ -1,7 +1,7 @@
 # Notes
 
 ## Open questions about the spec
-None.
+- Should a brief statement list an episode that a reader only rents? The ticket that added `--brief` leaves out every quoted episode with `owned_words` of 0, and has the store lock whatever isn't listed. That would lock a running rental, such as Bo's of "island" in the example, against rule 1. So such an episode stays listed, if its quote has something `kept` or a `rented_until`. To leave those out too, the store would need some other way to learn of rentals.
 
 ## Rules that must always hold
 A purchase is of an old episode, and a sale is of a new one.
@@ -16,6 +16,8 @@ A purchase is of an old episode, and a sale is of a new one.
 9. A sale never costs me more than was due: I get back all the rest, and never more of a kind than that sale spent.
 10. Nothing that's recorded later takes away text that I could read, or lowers what I overpaid in either kind.
 11. Renting a new episode never makes it mine, or opens it past the rental's end, under any policy.
+12. All that my brief statement lists is just as in my full one, and none of my refunds or sales is missing.
+13. Leaving an episode out of my brief statement never changes what I'd pay for it.
 
 ## Other rules
 - A rental that's running at the recut is refunded as a purchase is, however little time it has left. One that has ended gets nothing.
@@ -33,6 +35,7 @@ A purchase is of an old episode, and a sale is of a new one.
 - A `rented_until` more than about 18,000 years ahead can't be read as a time at all, so the command refuses it with that message, and not the one about 9999.
 - Asked about a moment before the recut, `can_read` answers as it would at the recut.
 - A refund of no coins is still listed. Every run on the same purchases, in the same order, lists the same refunds, so a store should pay each purchase's id once.
+- A brief statement reads no clock, so a rental that ends after the recut keeps its episode listed even once it has ended. One that had ended by the recut doesn't.
 - Ids are compared exactly. Old and new episodes may share a name without being related.
 - Statements come in the order in which their readers first appear. `--reader` with someone who bought nothing gives list prices. If `--reader` or `--sales` is given twice, the last one counts.
 - An unknown field in any input is refused. Blank lines among the purchases or the sales are skipped.
