@@ -9,6 +9,7 @@ test "a whole conversion needs only the names that other projects can import" {
   granted = Standing { episode: "A", words: 600, owned_words: 600, outcome: :granted }
   expect statement == Statement { reader: "ann", episodes: [granted], refunds: [] }
   expect statement.can_read(storm, Moment.epoch())
+  expect converted.brief_statement("bo") == Statement { reader: "bo", episodes: [], refunds: [] }
 }
 
 test "a sale needs only the names that other projects can import" {

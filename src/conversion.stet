@@ -86,9 +86,9 @@ const year_10000 = Moment.from_seconds(253_402_300_800)
 
 fn ends_after_9999(tenure: Tenure) -> Bool { tenure is :rented_until(end) and end >= year_10000 }
 
-// What one reader has after the recut. `episodes` has every new episode, in the map's order,
-// and `refunds` follow the order of the purchases. `sales` are in the order recorded, or none if
-// the reader has none.
+// What one reader has after the recut. `episodes` are in the map's order, and a full statement has
+// every new one. `refunds` follow the order of the purchases. `sales` are in the order recorded, or
+// none if the reader has none.
 pub data Statement is Json {
   reader: ReaderId,
   episodes: List<Standing>,
@@ -284,6 +284,13 @@ pub fn Conversion.statement(self, reader: ReaderId) -> Statement {
   receipts = apply_sales(edit episodes, @sales_of(reader), @recut)
   refunds = refunds_of(@purchases_of(reader), @recut, @policy)
   Statement { reader, episodes, refunds, sales: if receipts.is_empty() { none } else { receipts } }
+}
+
+// The reader's statement, without the episodes that are locked and on sale at the map's prices.
+pub fn Conversion.brief_statement(self, reader: ReaderId) -> Statement {
+  var brief = @statement(reader)
+  brief.episodes.retain(standing => not standing.goes_without_saying())
+  brief
 }
 
 // Whether the reader may read one of the map's passages in the new edition, without paying more.

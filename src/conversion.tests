@@ -1,7 +1,9 @@
 import time
-import ./coins { Coins, Rounding, Share }
+import ./coins { Coins, Payment, Rounding, Share }
 import ./editions { Listing, PassageId, PassageMap }
 import ./sample { day, passage, plain_policy, purchase, serial }
+
+const example_map: [u8] = embed "../example/map.json"
 
 fn converted(
   purchases: [Purchase],
@@ -111,6 +113,53 @@ test "each purchase of a withdrawn episode has its own refund" {
 
   expect statement.refunds.map(refund => (refund.purchase, refund.coins.paid))
     == [("p1", 5), ("p3", 0)]
+}
+
+fn briefly_listed(conversion: Conversion) -> List<NewId> {
+  conversion.brief_statement("ann").episodes.map(standing => standing.episode)
+}
+
+test "a brief statement grows with each purchase, in the map's order" {
+  policy = Policy { ..plain_policy(), grant_at_percent: 90 }
+  var conversion = converted([], policy, json.decode<PassageMap>(example_map))
+  expect briefly_listed(conversion).is_empty()
+
+  conversion.record(purchase("p3", "3", :owned))
+  expect briefly_listed(conversion) == ["C"]
+
+  conversion.record(purchase("p1", "1", :owned, paid: 10, promotional: 0))
+  expect briefly_listed(conversion) == ["A", "B", "C"]
+  expect conversion.brief_statement("ann") == conversion.statement("ann")
+}
+
+test "a brief statement doesn't lock a rented passage, though no word of its episode is owned" {
+  conversion = converted([
+    purchase("p1", "2", :rented_until(day(20))),
+    purchase("p2", "3", :rented_until(day(10))),
+  ])
+
+  // The second rental had ended by the recut.
+  expect briefly_listed(conversion) == ["B"]
+  expect readable(conversion.brief_statement("ann"), day(20) - 1us) == ["island"]
+  expect readable(conversion.brief_statement("ann"), day(20)).is_empty()
+}
+
+test "a brief statement doesn't lock a rented new episode, even one that's all new text" {
+  var map = serial()
+  for edit listing in map.episodes { listing.rental_price = 4 }
+  var conversion = converted([], map: map)
+  new_episode = each(NewId("B"), NewId("D"))
+  conversion.record_sale(Sale {
+    id: "s1",
+    reader: "ann",
+    new_episode,
+    tenure: :rented_until(day(20)),
+    spent: Payment { paid: 4, promotional: 0 },
+  })
+
+  expect briefly_listed(conversion) == [new_episode]
+  expect conversion.brief_statement("ann").episodes[0].outcome is :quoted(quote)
+    and quote.rented_until == day(20)
 }
 
 // Old episodes 1, 2 and so on, which lose these shares of their words.

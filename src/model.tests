@@ -171,6 +171,23 @@ fn model_can_read(
   })
 }
 
+// A brief statement leaves out what's quoted with no owned words, unless the reader has a rental
+// that would then be locked.
+fn model_is_left_out(
+  standing: Standing,
+  map: PassageMap,
+  purchases: [Purchase],
+  sales: [Sale],
+  policy: Policy,
+) -> Bool {
+  is_rented = sales.any(sale => sale.new_episode == standing.episode and sale.tenure is not :owned)
+    or map.passages.any(
+      passage => passage.fate == :moved_to(standing.episode)
+        and model_tenure(passage, purchases, policy) is some(:rented_until(_))
+    )
+  standing.outcome is :quoted(_) and standing.owned_words == 0 and not is_rented
+}
+
 fn old_words(episode: OldId, map: PassageMap) -> List<Passage> {
   words_of(map.passages.filter(passage => passage.from == episode))
 }
@@ -265,9 +282,19 @@ fn compare_with_model(map: PassageMap, purchases: [Purchase], sales: [Sale], pol
       sales: if sold.is_empty() { none } else { model_receipts(sold, map, own, policy) },
     }
 
+    brief = conversion.brief_statement(reader)
+    expect brief == Statement {
+      ..statement,
+      episodes: statement.episodes.filter(
+        standing => not model_is_left_out(standing, map, own, sold, policy)
+      ),
+    }
+
     for moment in [day(1), day(2), day(3) - 1us, day(3), day(4) - 1us, day(4), day(255)] {
-      expect map.passages.filter(passage => statement.can_read(passage, moment))
-        == map.passages.filter(passage => model_can_read(passage, moment, map, own, sold, policy))
+      readable =
+        map.passages.filter(passage => model_can_read(passage, moment, map, own, sold, policy))
+      expect map.passages.filter(passage => statement.can_read(passage, moment)) == readable
+      expect map.passages.filter(passage => brief.can_read(passage, moment)) == readable
     }
   }
 }

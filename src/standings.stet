@@ -33,6 +33,13 @@ pub fn Standing.can_read(self, passage: Passage, moment: Moment) -> Bool {
   }
 }
 
+// Whether the episode is locked and on sale at the map's prices, which is what a store takes one to
+// be if it isn't listed. A renter owns no words either, but has text to read.
+internal fn Standing.goes_without_saying(self) -> Bool {
+  :quoted(quote) = @outcome else return false
+  @owned_words == 0 and quote.kept.is_empty() and quote.rented_until is none
+}
+
 pub spec fn words_owned(passages: [Passage], holdings: Holdings) -> Int {
   passages.sum(passage => if holdings.get(passage.from) is some(:owned) {
     passage.words
