@@ -1,4 +1,4 @@
-// recut MAP POLICY [PURCHASES] [--sales FILE] [--reader ID]
+// recut MAP POLICY [PURCHASES] [--sales FILE] [--reader ID] [--brief]
 //
 // Reads all of the input, and then prints each reader's statement as a line of JSON. So a mistake
 // anywhere in the input means that no statement is printed.
@@ -21,6 +21,7 @@ data Options {
   purchases: cli.File?,  // a JSON record on each line, or else standard input is read
   sales: cli.File?,      // sales of the new edition, with a JSON record on each line
   reader: Text?,         // print only this reader's statement
+  brief: Bool,           // leave out the episodes that are locked and at the map's prices
 }
 
 Options is cli.Cli {
@@ -28,7 +29,8 @@ Options is cli.Cli {
   policy as "POLICY",
   purchases as "PURCHASES",
   sales as "--sales FILE",
-  reader as "--reader ID"
+  reader as "--reader ID",
+  brief as "--brief"
 }
 
 // A mistake in what an input holds, and where it is.
@@ -84,16 +86,26 @@ fn read_conversion(options: Options) -> Conversion {
   conversion
 }
 
-fn print_statements(conversion: Conversion, readers: [ReaderId]) {
+fn print_statements(conversion: Conversion, readers: [ReaderId], is_brief: Bool) {
   // No statement is left out, or printed twice.
   claim if succeeds {
     io.printed()
-      == readers.flat_map(reader => "{json.encode(conversion.statement(reader))}\n".bytes)
+      == if is_brief {
+        readers.flat_map(reader => "{json.encode(conversion.brief_statement(reader))}\n".bytes)
+      } else {
+        readers.flat_map(reader => "{json.encode(conversion.statement(reader))}\n".bytes)
+      }
   }
 
   io.with_stdout(
     add => for reader in readers {
-      add(json.encode(conversion.statement(reader)))
+      statement = if is_brief {
+        conversion.brief_statement(reader)
+      } else {
+        conversion.statement(reader)
+      }
+
+      add(json.encode(statement))
       add("\n")
     }
   )
@@ -110,7 +122,7 @@ fn main() -> u8 {
   }
 
   readers = if options.reader is some(id) { [ReaderId(id)] } else { conversion.readers() }
-  print_statements(conversion, readers) catch e {
+  print_statements(conversion, readers, options.brief) catch e {
     return io.report(3, "recut: the output is incomplete: {e}")
   }
 

@@ -181,7 +181,7 @@ test "a bad purchase is reported with its line, and no statement is printed" wit
 
   with_example(() => {
     expect run_command(
-      each("map policy", "map policy --reader bo"),
+      each("map policy", "map policy --reader bo", "map policy --brief"),
       input: "{bought}\n\n{second}\n",
     ) == refusal("line 3 of the purchases: {message}")
   })
@@ -229,7 +229,8 @@ test "a bad map is refused" with scenarios {
 
   with_example(() => {
     write_file("map", example_map.replace(right, wrong))
-    expect run_command("map policy purchases") == refusal("the map: {message}")
+    expect run_command(each("map policy purchases", "map policy purchases --brief"))
+      == refusal("the map: {message}")
   })
 }
 
@@ -265,6 +266,7 @@ test "a missing file or argument exits with 2" with scenarios {
         "map x purchases",
         "map policy x",
         "map policy purchases --sales x",
+        "map policy x --brief",
       )
     ) == CommandResult { exit_code: 2, stderr: "recut: \"x\": no such file or folder\n" }
     expect run_command("map").exit_code == 2
@@ -350,6 +352,10 @@ test "the command gives the library's statements, whatever the sales" (
     expect result.exit_code == 0
     expect result.stdout.lines().map(line => json.decode_strict<Statement>(line))
       == conversion.readers().map(reader => conversion.statement(reader))
+    expect run_command("map policy purchases --sales sales --brief").stdout
+        .lines()
+        .map(line => json.decode_strict<Statement>(line))
+      == conversion.readers().map(reader => conversion.brief_statement(reader))
     if first_refusal is some((refused, expected)) {
       write_file("sales", refused)
       expect run_command("map policy purchases --sales sales") == expected
@@ -384,7 +390,97 @@ test "a bad sale is reported with its line, and no statement is printed" with sc
     write_file("map", map_with_rentals())
     write_file("sales", "{sold}\n{second}\n")
     expect run_command(
-      each("map policy purchases --sales sales", "map policy purchases --sales sales --reader bo")
+      each(
+        "map policy purchases --sales sales",
+        "map policy purchases --sales sales --reader bo",
+        "map policy purchases --sales sales --brief",
+      )
     ) == refusal("line 2 of the sales: {message}")
+  })
+}
+
+// Ann's purchases in the example, of old episodes 1 and 3.
+fn p1() -> Text { example_purchases.utf8_lossy().lines()[0] }
+fn p3() -> Text { example_purchases.utf8_lossy().lines()[2] }
+
+fn printing(line: Str) -> CommandResult { CommandResult { stdout: "{line}\n" } }
+
+test "a brief statement lists what's granted or partly owned, and not the rest" with scenarios {
+  brief = `{"reader":"ann","episodes":[{"episode":"A","words":600,"owned_words":600,"outcome":"granted"},{"episode":"B","words":1400,"owned_words":400,"outcome":{"quoted":{"price":10,"kept":[{"passage":"wreck","tenure":"owned"}]}}}],"refunds":[]}`
+  full = brief.replace(
+    `],"refunds"`,
+    `,{"episode":"C","words":800,"owned_words":0,"outcome":{"quoted":{"price":8,"kept":[]}}}],"refunds"`,
+  )
+
+  with_example(() => {
+    expect run_command(
+      each("map policy --brief", "--brief map policy", "map policy --brief --reader ann"),
+      input: p1(),
+    ) == printing(brief)
+    expect run_command("map policy", input: p1()) == printing(full)
+  })
+}
+
+test "a brief statement has its refunds, and a partly owned episode that costs nothing"
+    with scenarios {
+  (percent, outcome) = each(
+    ("90", `"granted"`),
+    ("100", `{"quoted":{"price":0,"kept":[{"passage":"sail","tenure":"owned"}]}}`),
+  )
+
+  with_example(() => {
+    write_file("policy", example_policy.replace("90", percent))
+    expect run_command("map policy --brief", input: p3()) == printing(
+      `{"reader":"ann","episodes":[{"episode":"C","words":800,"owned_words":750,"outcome":OUTCOME}],"refunds":[{"purchase":"p3","withdrawn":{"part":250,"whole":1000},"coins":{"paid":2,"promotional":1}}]}`.replace(
+        "OUTCOME",
+        outcome,
+      )
+    )
+  })
+}
+
+test "a brief statement lists a bought episode, and its sale" with scenarios {
+  with_example(() => {
+    write_file("sales", sold.replace("ann", "cy").replace(":10", ":16"))
+    expect run_command("map policy --sales sales --brief", input: "") == printing(
+      `{"reader":"cy","episodes":[{"episode":"B","words":1400,"owned_words":0,"outcome":"bought"}],"refunds":[],"sales":[{"sale":"s1","due":14,"overpaid":{"paid":2,"promotional":0}}]}`
+    )
+  })
+}
+
+test "a stranger's brief statement lists no episode, not even a free one" with scenarios {
+  with_example(() => {
+    write_file("map", example_map.replace(`"price": 6`, each(`"price": 6`, `"price": 0`)))
+    expect run_command("map policy --reader di --brief", input: p1())
+      == printing(`{"reader":"di","episodes":[],"refunds":[]}`)
+  })
+}
+
+test "a reader with no episode left still gets a brief statement, with her refund" with scenarios {
+  with_example(() => {
+    write_file("map", example_map.replace(`{"moved_to": "C"}`, `"withdrawn"`))
+    expect run_command("map policy --brief", input: p3()) == printing(
+      `{"reader":"ann","episodes":[],"refunds":[{"purchase":"p3","withdrawn":{"part":1000,"whole":1000},"coins":{"paid":8,"promotional":4}}]}`
+    )
+  })
+}
+
+// The store locks an episode that isn't listed.
+test "a brief statement lists what a reader is renting, of either edition" with scenarios {
+  with_example(() => {
+    write_file("map", map_with_rentals())
+    write_file("sales", rental_of("C", "2027-02-10T00:00:00Z").replace("ann", "bo"))
+    expect run_command("map policy purchases --sales sales --reader bo --brief") == printing(
+      `{"reader":"bo","episodes":[{"episode":"B","words":1400,"owned_words":0,"outcome":{"quoted":{"price":14,"rental_price":7,"kept":[{"passage":"island","tenure":{"rented_until":"2027-02-03T00:00:00.000Z"}}]}}},{"episode":"C","words":800,"owned_words":0,"outcome":{"quoted":{"price":8,"rental_price":4,"kept":[],"rented_until":"2027-02-10T00:00:00.000Z"}}}],"refunds":[],"sales":[{"sale":"s2","due":4,"overpaid":{"paid":6,"promotional":0}}]}`
+    )
+  })
+}
+
+test "--brief takes no value" with scenarios {
+  with_example(() => {
+    expect run_command("map policy purchases --brief=false") == CommandResult {
+      exit_code: 2,
+      stderr: "recut: --brief doesn't take a value (see --help)\n",
+    }
   })
 }
