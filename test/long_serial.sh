@@ -18,12 +18,15 @@ awk 'BEGIN {
 echo '{"effective_at": "2027-02-01T00:00:00Z"}' > policy.json
 
 # Two readers stopped after each old episode. The records are in the order of the episodes.
-awk 'BEGIN {
-  for (e = 0; e < 1500; e++) for (r = 2 * e; r < 3000; r++) {
-    printf "{\"id\":\"%d-%d\",\"reader\":\"%d\",\"episode\":\"%d\",", r, e, r, e
-    print "\"tenure\":\"owned\",\"spent\":{\"paid\":8,\"promotional\":4}}"
-  }
-}' | "$PROGRAM" map.json policy.json > statements
+purchases() {
+  awk 'BEGIN {
+    for (e = 0; e < 1500; e++) for (r = 2 * e; r < 3000; r++) {
+      printf "{\"id\":\"%d-%d\",\"reader\":\"%d\",\"episode\":\"%d\",", r, e, r, e
+      print "\"tenure\":\"owned\",\"spent\":{\"paid\":8,\"promotional\":4}}"
+    }
+  }'
+}
+purchases | "$PROGRAM" map.json policy.json > statements
 
 # A reader is granted the new episodes that end within what they bought, and gets back a quarter of
 # each old episode that lost a passage.
@@ -39,3 +42,8 @@ awk '{
   print start[4], gsub(/"granted"/, "&"), gsub(/"quoted"/, "&"), gsub(/"paid":2,"promotional":1}/, "&")
 }' statements > actual
 diff expected actual
+
+# Nobody rents, so the brief statements are the full ones without each quote for no owned words.
+purchases | "$PROGRAM" map.json policy.json --brief > brief
+unowned='{"episode":"[0-9]*","words":[0-9]*,"owned_words":0,"outcome":{"quoted":{[^}]*}}}'
+LC_ALL=C sed "s/,$unowned//g" statements | cmp - brief
