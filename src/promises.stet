@@ -3,7 +3,7 @@
 import json
 import ./coins { Kind, coins_in }
 import ./conversion { Conversion, Statement }
-import ./editions { Listing, OldId, Passage, Recut, is_withdrawn_share, new_words }
+import ./editions { Listing, NewId, OldId, Passage, Recut, is_withdrawn_share, new_words }
 import ./losses {
   Loss, are_rounded_once, exact_total, is_fair, is_rounded, losses_settle_refunds,
   rounding_has_one_answer, total_ignores_order,
@@ -14,7 +14,7 @@ import ./refunds { amounts_in, losses_in, refundable }
 import ./sales { Receipt, buys, is_latest_end, is_renting }
 import ./standings { Standing }
 
-part promises_sales
+part promises_sales, promises_brief
 
 spec fn owned_words(conversion: Conversion, reader: ReaderId, listing: Listing) -> Int {
   purchases = conversion.purchases_of(reader)
