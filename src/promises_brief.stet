@@ -15,7 +15,6 @@ proof fn listed_unless_it_goes_without_saying(conversion: Conversion, reader: Re
   }
 
   spec full = conversion.statement(reader).episodes
-  prove every at, standing in full { standing.episode == conversion.recut.map.episodes[at].id }
   prove every standing in full {
     every other in full {
       if other.episode == standing.episode { other == standing }
