@@ -9,6 +9,7 @@ It handles one recut. A purchase names a whole old episode, so the parts of epis
     tmp/main example/map.json example/policy.json example/purchases.jsonl
     tmp/main example/map.json example/policy.json --reader ann < example/purchases.jsonl
     tmp/main example/map.json example/policy.json example/purchases.jsonl --sales example/sales.jsonl
+    head -n 1 example/purchases.jsonl | tmp/main example/map.json example/policy.json --brief
 
 It prints a statement for each reader, as a line of JSON. Here is Ann's, laid out:
 
@@ -76,6 +77,18 @@ If B had a `rental_price` of 7, her quote would have one of 5, lowered for her o
 
 `overpaid` is the sale's total so far, and a purchase that arrives late can raise it. So remember what you've given back for each sale's id, and give back the difference. Keep the sales in the same order, and add new ones at the end.
 
+## Brief statements
+With `--brief`, a statement leaves out the episodes that would only repeat the map. Take one that isn't listed to be locked, and on sale at the map's prices, even if its price is 0. If Ann had bought just old episode 1, her full statement would quote C at its list price of 8, and this would be her brief one:
+
+    {"reader": "ann",
+     "episodes": [
+       {"episode": "A", "words": 600, "owned_words": 600, "outcome": "granted"},
+       {"episode": "B", "words": 1400, "owned_words": 400, "outcome":
+         {"quoted": {"price": 10, "kept": [{"passage": "wreck", "tenure": "owned"}]}}}],
+     "refunds": []}
+
+An episode is left out if it's quoted with `owned_words` of 0, unless the reader has a rental there, which shows in `kept` or `rented_until`. So Bo, who rents "island" and owns nothing, still has B listed. Everything else is as in the full statement, and a reader with no episode left has `"episodes": []`.
+
 ## The library
 Add this folder to your project with `stet add DIR publisher/recut`, and write `import publisher/recut`. recut.stet lists its types, and example/demo.stet is a whole program to start from. With a `PassageMap`, a `Policy`, and some `Purchase`s and `Sale`s, which may be recorded in any mix:
 
@@ -83,11 +96,12 @@ Add this folder to your project with `stet add DIR publisher/recut`, and write `
     for purchase in purchases { conversion.record(purchase) }    // This may fail with a PurchaseError.
     for sale in sales { conversion.record_sale(sale) }           // This may fail with a SaleError.
     statement = conversion.statement("ann")
+    brief = conversion.brief_statement("ann")
 
-`conversion.readers()` lists the readers, and `statement.can_read(passage, moment)` says whether one may read a passage of the map. Each standing in `statement.episodes` has the same method, for its own episode.
+`conversion.readers()` lists the readers, and `statement.can_read(passage, moment)` says whether one may read a passage of the map. Each standing in `statement.episodes` has the same method, for its own episode. A brief statement is a `Statement` too, so find its episodes by their ids, and not by their places in the map.
 
 ## What's proved
-These hold for every map, policy, purchase and sale that the library accepts. Most are stated in src/promises.stet, src/promises_sales.stet, src/losses.stet and src/coins.stet.
+These hold for every map, policy, purchase and sale that the library accepts. Most are stated in src/promises.stet, src/promises_sales.stet, src/promises_brief.stet, src/losses.stet and src/coins.stet.
 - `can_read` says yes to a passage of the map exactly when it's still published and the reader owns it, is still renting it, or is granted, has bought or is still renting its new episode. The standing of the passage's episode gives the same answer, and every other standing says no. A quote's `kept` has just the passages that the reader holds by old purchases, and its `rented_until` is the latest end among their rented sales of that episode.
 - An episode is granted exactly when the reader owns the policy's share of its words. Otherwise it's bought exactly when a sale of theirs bought it. Otherwise its quote is the list price of the words that they don't own, rounded down, so owned text is never charged for. It has a rental price exactly when the episode does, lowered in the same way.
 - Unless the policy upgrades rentals, a reader has the same owned words, grants and prices as if they had rented no old episode, whatever they also bought. Once those rentals of a passage end, they can read it only if they could have without them. Each tenure in `kept` is one from their own records of that passage.
@@ -102,10 +116,12 @@ These hold for every map, policy, purchase and sale that the library accepts. Mo
 - No later purchase or sale takes away a passage that could be read, puts a granted or bought episode back on quote, brings a `rented_until` forward, or lowers what a sale overpaid in either kind.
 - Recording a purchase or a sale changes no other reader's records, and a statement is worked out from its own reader's alone. `readers()` lists everyone who has a purchase or a sale once, in order of first appearance, and nobody else.
 - A purchase is refused only if its id is already a purchase's or a sale's, its episode isn't in the map or it's a rental that ends after 9999 in UTC. A sale is refused only for those reasons, or as a rental that ends at or before the recut or whose episode has no rental price. A refusal changes nothing. A map is refused only if it repeats an id, moves a passage to an unlisted episode, or has an episode that's empty or too long to count in 64 bits. Each of those is always refused.
+- A brief statement has the full one's reader, refunds and sales. Each episode that it lists is as in the full one, and in the same order. It lists an episode exactly when the reader owns some of its words, has bought it, or at the recut is renting it or one of its passages.
+- The full statement quotes each episode that the brief one leaves out at just the map's price and rental price, with nothing kept or rented. `can_read` gives the same answers for both statements.
 - Every time in a statement is after the recut, and no later than the end of 9999 in UTC.
-- A statement that's written as JSON reads back in Stet as the same statement. The function that prints for the command, if it succeeds, has printed the statement of each reader that it was given, in order, and nothing else.
+- A statement that's written as JSON reads back in Stet as the same statement. The function that prints for the command, if it succeeds, has printed the statement of each reader that it was given, full or brief as it was told, in order, and nothing else.
 
-The proofs don't cover how the command reads its input or chooses its readers. They say nothing of a call that runs out of memory. They take `can_read`'s passage to be one of the map's, since it believes the `fate` that it's given.
+The proofs don't cover how the command reads its input and options, or chooses its readers. They say nothing of a call that runs out of memory. They take `can_read`'s passage to be one of the map's, since it believes the `fate` that it's given.
 
 ## What's checked at run time
 - That an old episode has some words, which only a bug could make false. It's the one `panic` in the code.
@@ -115,8 +131,8 @@ The proofs don't cover how the command reads its input or chooses its readers. T
 ## What's only tested
 - Reading the inputs' JSON, including which fields may be left out and what they then mean, and the names and layout of a statement's JSON.
 - Which error a refusal gives, and which comes first, and the command's messages and exit codes. test/lost_output.sh tries a full disk and a closed pipe.
-- That the command records every purchase and sale, and asks for every reader's statement. Its output is compared with the library's on generated purchases, sales and policies.
-- The order of the passages in `kept`. Whole statements, and `can_read`'s answers, are compared with a slow model that follows each word.
-- Size: test/long_serial.sh converts 2.25 million purchases by 3,000 readers into 1,200 episodes. That takes about 4 seconds and 600 MB, since all the purchases are held in memory. Exact totals cost more as a reader's episodes have more different lengths. test/many_lengths.sh has as many purchases, of 1,500 episodes that all lose text and whose lengths are different primes, and converting those takes about 9 seconds. test/million_sales.sh adds a million sales to the first serial, which takes about half as long again, and 900 MB.
+- That the command records every purchase and sale, and asks for every reader's statement, and for a brief one just with `--brief`. Its output is compared with the library's on generated purchases, sales and policies.
+- The order of the passages in `kept`. Whole statements, full and brief, and `can_read`'s answers, are compared with a slow model that follows each word.
+- Size: test/long_serial.sh converts 2.25 million purchases by 3,000 readers into 1,200 episodes. That takes about 4 seconds and 600 MB, since all the purchases are held in memory. It does the same with `--brief`, which takes no longer. Exact totals cost more as a reader's episodes have more different lengths. test/many_lengths.sh has as many purchases, of 1,500 episodes that all lose text and whose lengths are different primes, and converting those takes about 9 seconds. test/million_sales.sh adds a million sales to the first serial, which takes about half as long again, and 900 MB.
 
 The library never sees the text, so it can't tell if the map leaves out a passage or miscounts its words. Nor can the command tell that the purchases or the sales were cut off at the end of a line, which would quote readers for text that they own. So if they come through a pipe, check that the program that wrote them succeeded.
