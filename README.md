@@ -101,27 +101,59 @@ Add this folder to your project with `stet add DIR publisher/recut`, and write `
 `conversion.readers()` lists the readers, and `statement.can_read(passage, moment)` says whether one may read a passage of the map. Each standing in `statement.episodes` has the same method, for its own episode. A brief statement is a `Statement` too, so find its episodes by their ids, and not by their places in the map.
 
 ## What's proved
-These hold for every map, policy, purchase and sale that the library accepts. Most are stated in src/promises.stet, src/promises_sales.stet, src/promises_brief.stet, src/losses.stet and src/coins.stet.
-- `can_read` says yes to a passage of the map exactly when it's still published and the reader owns it, is still renting it, or is granted, has bought or is still renting its new episode. The standing of the passage's episode gives the same answer, and every other standing says no. A quote's `kept` has just the passages that the reader holds by old purchases, and its `rented_until` is the latest end among their rented sales of that episode.
-- An episode is granted exactly when the reader owns the policy's share of its words. Otherwise it's bought exactly when a sale of theirs bought it. Otherwise its quote is the list price of the words that they don't own, rounded down, so owned text is never charged for. It has a rental price exactly when the episode does, lowered in the same way.
-- Unless the policy upgrades rentals, a reader has the same owned words, grants and prices as if they had rented no old episode, whatever they also bought. Once those rentals of a passage end, they can read it only if they could have without them. Each tenure in `kept` is one from their own records of that passage.
-- Under any policy, renting a new episode never makes it granted or bought. Once those rentals end, the reader can read a passage of it only if they could have without them. No sale changes owned words, grants, a quote's prices or `kept`, or refunds.
-- A `Policy` that gives only its moment grants at 100%, keeps rentals as rentals and rounds refunds down.
-- Each purchase that lost text has just one refund in its reader's statement, and none in anyone else's, unless it's a rental that had ended. No other purchase has one. Refunds are in the order of their purchases.
-- In each kind of coin, a reader's refunds add up to their exact withdrawn share, rounded once, as the policy says. So do the first few, however many are taken. The total is the same in any order of the purchases, and a later purchase never changes an earlier refund.
-- In each kind of coin, a refund is less than one coin from its own exact share, and never more than its purchase spent. A wholly withdrawn purchase gets back exactly what it spent.
-- What a reader spent in one kind of coin never changes their refunds for withdrawn text in the other.
-- Each sale is listed just once, in its own reader's statement, in the order recorded. What's due is as Sales says above.
-- What a sale spent, less what's overpaid, is what was due, or all that it spent if that's less, with paid coins taken first. No more of a kind is overpaid than it spent, and promotional coins never change the paid coins that are overpaid.
-- No later purchase or sale takes away a passage that could be read, puts a granted or bought episode back on quote, brings a `rented_until` forward, or lowers what a sale overpaid in either kind.
-- Recording a purchase or a sale changes no other reader's records, and a statement is worked out from its own reader's alone. `readers()` lists everyone who has a purchase or a sale once, in order of first appearance, and nobody else.
-- A purchase is refused only if its id is already a purchase's or a sale's, its episode isn't in the map or it's a rental that ends after 9999 in UTC. A sale is refused only for those reasons, or as a rental that ends at or before the recut or whose episode has no rental price. A refusal changes nothing. A map is refused only if it repeats an id, moves a passage to an unlisted episode, or has an episode that's empty or too long to count in 64 bits. Each of those is always refused.
-- A brief statement has the full one's reader, refunds and sales. Each episode that it lists is as in the full one, and in the same order. It lists an episode exactly when the reader owns some of its words, has bought it, or at the recut is renting it or one of its passages.
-- The full statement quotes each episode that the brief one leaves out at just the map's price and rental price, with nothing kept or rented. `can_read` gives the same answers for both statements.
-- Every time in a statement is after the recut, and no later than the end of 9999 in UTC.
-- A statement that's written as JSON reads back in Stet as the same statement. The function that prints for the command, if it succeeds, has printed the statement of each reader that it was given, full or brief as it was told, in order, and nothing else.
+These hold for every map, policy, purchase and sale that the library accepts. Most are stated in src/promises.stet, src/promises_sales.stet, src/promises_brief.stet, src/losses.stet and src/coins.stet. Here, a reader *owns* the text of the old episodes that they bought. If the policy upgrades rentals, they also own those that they're renting at the recut.
 
-The proofs don't cover how the command reads its input and options, or chooses its readers. They say nothing of a call that runs out of memory. They take `can_read`'s passage to be one of the map's, since it believes the `fate` that it's given.
+**Reading**
+- From the recut on, `can_read` says yes to a passage exactly when it's still published, and one of these is true: the reader owns it or is still renting it, or its new episode is granted to them, bought or still rented.
+- Asked about a moment before the recut, it answers as it would at the recut. So it ignores a rental that will have ended by then.
+- The standing of the passage's own episode gives the same answer, and every other standing says no.
+- A quote's `kept` has just the episode's passages that the reader owns, or is renting at the recut by an old purchase. Its `rented_until` is the latest end among their rentals of the new episode.
+- Every time in a statement is after the recut, and no later than the end of 9999 in UTC.
+
+**Grants and prices**
+- An episode is granted exactly when the reader owns at least the policy's share of its words. If it isn't granted, it's bought exactly when a sale of theirs bought it.
+- Any other episode is quoted at the list price of the words that they don't own, rounded down. So owned text is never charged for.
+- A quote has a rental price exactly when its episode does, lowered in the same way.
+- A `Policy` that gives only `effective_at` grants at 100%, keeps rentals as rentals and rounds refunds down.
+
+**Rentals**
+- Unless the policy upgrades rentals, renting old episodes changes no owned words, grants or prices, and each tenure in `kept` comes from the reader's own purchases of that passage.
+- Under any policy, renting a new episode never makes it granted or bought.
+- Once a reader's rentals of a passage have ended, they can read it only if they could have without them. The one exception is an old rental that the policy upgraded.
+
+**Refunds**
+- Each purchase that lost text has just one refund, in its own reader's statement, unless it's a rental that had ended by the recut. No other purchase has one. Refunds are in the order of their purchases.
+- In each kind of coin, a reader's refunds add up to their exact withdrawn share, rounded once, as the policy says. That's true of the running total after each refund too.
+- The reader's total is the same in any order of the purchases. A purchase that's added at the end never changes an earlier refund.
+- In each kind of coin, a refund is less than one coin from its own exact share, and never more than its purchase spent. A wholly withdrawn purchase gets back exactly what it spent.
+- What a reader spent in one kind of coin never changes their refunds in the other.
+
+**Sales**
+- Each sale is listed just once, in its own reader's statement, in the order recorded. What's due is as Sales says above.
+- The store keeps what was due, or all that the sale spent if that's less, and takes paid coins first. The rest is `overpaid`, which is never more of a kind than the sale spent.
+- Promotional coins never change the paid coins that are overpaid.
+- No sale changes owned words, grants, refunds, or a quote's prices or `kept`.
+
+**Recording**
+- No later purchase or sale takes away a passage that could be read, puts a granted or bought episode back on quote, makes a `rented_until` earlier, or lowers what a sale overpaid in either kind.
+- A statement depends on no other reader's purchases or sales, and recording one reader's changes nobody else's.
+- `readers()` lists just those who have a purchase or a sale, once each, in order of first appearance.
+- A purchase or a sale is refused exactly when its id is taken, its episode isn't in the map, or it's a rental that can't be honored. That means one that ends after 9999 in UTC or, for a sale, one that ends at or before the recut or whose episode has no rental price. A refusal changes nothing.
+- A map is refused exactly when it repeats a passage or a new episode, moves a passage to an unlisted episode, or has an episode that's empty or too long to count in 64 bits.
+
+**Brief statements**
+- A brief statement has the full one's reader, refunds and sales. Each episode that it lists is as in the full one, and in the same order.
+- It lists an episode exactly when the reader owns some of its words, has bought it, or at the recut is renting it or one of its passages.
+- An episode that it leaves out is quoted in the full statement at just the map's price and rental price, with nothing kept or rented.
+- `can_read` gives the same answers for both statements.
+
+**Output**
+- A statement that's written as JSON reads back in Stet as the same statement.
+- If the command's printing succeeds, it has printed the statement of each reader that it was given, in order, and nothing else. They're full or brief, as it was told.
+
+**Where the proofs stop**
+- They don't cover how the command reads its input and options, or chooses its readers. Nor do they cover running out of memory.
+- They cover `can_read` just for the map's own passages, since it believes the `fate` that it's given. Text that's new in this edition (`added_words`) is in no passage, so unlock that by the episode's `outcome`.
 
 ## What's checked at run time
 - That an old episode has some words, which only a bug could make false. It's the one `panic` in the code.
