@@ -3,6 +3,7 @@ import server/scenarios { CommandResult, run_command, write_file }
 import ./conversion { Statement }
 import ./purchases { PurchaseId }
 import ./sample { map_with_rentals }
+import ./standings { Quote }
 
 const example_map: [u8] = embed "../example/map.json"
 const example_policy: [u8] = embed "../example/policy.json"
@@ -482,5 +483,62 @@ test "--brief takes no value" with scenarios {
       exit_code: 2,
       stderr: "recut: --brief doesn't take a value (see --help)\n",
     }
+  })
+}
+
+// Gives a sale a `list_price`.
+fn listed_at(price: Str, sale: Str) -> Text {
+  sale.replace(`"spent"`, "\"list_price\":{price},\"spent\"")
+}
+
+// For each sale in the statements, what's due and the paid and promotional coins that were
+// overpaid.
+fn charges(result: CommandResult) -> List<(Int, Int, Int)> {
+  expect result.exit_code == 0
+  result.stdout.lines()
+    .flat_map(line => json.decode<Statement>(line).sales else [])
+    .map(
+      receipt => (Int(receipt.due), Int(receipt.overpaid.paid), Int(receipt.overpaid.promotional))
+    )
+}
+
+test "a price cut changes quotes, and just the sales that have no list price" with scenarios {
+  unlisted = sold.replace("ann", "cy").replace(":10", ":14")
+  (sale, receipt) = each(
+    (listed_at("14", unlisted), `{"sale":"s1","due":14,"overpaid":{"paid":0,"promotional":0}}`),
+    (listed_at("null", unlisted), `{"sale":"s1","due":7,"overpaid":{"paid":7,"promotional":0}}`),
+    (unlisted, `{"sale":"s1","due":7,"overpaid":{"paid":7,"promotional":0}}`),
+  )
+
+  with_example(() => {
+    write_file("map", example_map.replace(`"price": 14`, `"price": 7`))
+    write_file("sales", sale)
+    result = run_command("map policy purchases --sales sales")
+    expect result.exit_code == 0
+    expect result.stdout.lines()[2].ends_with("\"sales\":[{receipt}]}")
+    expect json.decode<Statement>(result.stdout.lines()[1]).episodes[1].outcome
+      is :quoted(Quote { price: 7, .. })
+  })
+}
+
+test "a sale's list price is lowered for owned words, whatever the map's is now" with scenarios {
+  (list_price, charge) = each(
+    ("14", (10, 2, 2)),
+    ("0", (0, 12, 2)),
+    ("9223372036854775807", (6588122883467697005, 0, 0)),
+  )
+
+  with_example(() => {
+    write_file("map", example_map.replace(`"price": 14`, `"price": 20`))
+    write_file("sales", listed_at(list_price, example_sales.utf8_lossy()))
+    expect charges(run_command("map policy purchases --sales sales")) == [charge]
+  })
+}
+
+test "a negative list price is refused" with scenarios {
+  with_example(() => {
+    write_file("sales", listed_at("-1", sold))
+    expect run_command("map policy purchases --sales sales")
+      == refusal(`line 1 of the sales: "list_price": must be at least 0`)
   })
 }
