@@ -135,6 +135,33 @@ pub proof fn promotional_coins_change_no_paid_ones(
   a_sale_costs_no_more_than_was_due(second, reader, at)
 }
 
+// Whether `after` is `before`, with any of its prices and rental prices changed, added or removed.
+spec fn is_repriced(after: Recut, before: Recut) -> Bool {
+  after.map.passages == before.map.passages
+    and after.map.episodes.size == before.map.episodes.size
+    and every at, listing in after.map.episodes {
+      listing.id == before.map.episodes[at].id
+        and listing.added_words == before.map.episodes[at].added_words
+    }
+}
+
+// No change of prices alters what was due or overpaid on a sale that has a list price, even if the
+// reader's other sales have none.
+pub proof fn new_prices_leave_a_past_sale_alone(
+  before: Conversion,
+  after: Conversion,
+  reader: ReaderId,
+  at: Size,
+) {
+  spec sales = before.sales_of(reader)
+
+  require is_repriced(after.recut, before.recut), after.policy == before.policy
+  require after.purchases_of(reader) == before.purchases_of(reader), after.sales_of(reader) == sales
+  require at < sales.size, sales[at].list_price is not none
+
+  claim receipts_of(after.statement(reader))[at] == receipts_of(before.statement(reader))[at]
+}
+
 // Sales change nothing that comes from old purchases.
 pub proof fn sales_leave_purchases_alone(
   first: Conversion,

@@ -9,12 +9,14 @@ import ./standings { Outcome, Quote, Standing }
 must only panic explicitly
 
 // A reader bought or rented one episode of the new edition. Sales and purchases share their ids.
+// `list_price` is the episode's price when it was sold or, for a rental, its rental price.
 pub data Sale is Json {
   id: PurchaseId,
   reader: ReaderId,
   new_episode: NewId,
   tenure: Tenure,
   spent: Payment,
+  list_price: Coins? = none,
 }
 
 // `overpaid` is all that the store should give back of a sale, including any that it already has.
