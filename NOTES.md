@@ -18,6 +18,7 @@ A purchase is of an old episode, and a sale is of a new one.
 11. Renting a new episode never makes it mine, or opens it past the rental's end, under any policy.
 12. All that my brief statement lists is just as in my full one, and none of my refunds or sales is missing.
 13. Leaving an episode out of my brief statement never changes what I'd pay for it.
+14. No change of prices alters what was due or overpaid on my sale that has a `list_price`.
 
 ## Other rules
 - A rental that's running at the recut is refunded as a purchase is, however little time it has left. One that has ended gets nothing.

@@ -32,7 +32,7 @@ example/ has one of each.
 
 **A purchase** has an `id`, a `reader`, an old `episode`, the `paid` and `promotional` coins that were `spent`, and a `tenure`, which is `"owned"` or `{"rented_until": TIME}`. A rental must end by the end of 9999 in UTC, since RFC 3339 can't write a later time. One that doesn't is refused under any policy, so write "forever" as `9999-12-31T23:59:59Z`, and not as `9999-12-31T23:59:59-08:00`.
 
-**A sale** has a purchase's fields, but with `new_episode` in place of `episode`. No two purchases or sales may share an `id`. A rented sale must be of an episode with a rental price, and must end after the recut and by the end of 9999 in UTC. The command reads the sales after the purchases.
+**A sale** has a purchase's fields, but with `new_episode` in place of `episode`. It may have a `list_price`, which is the episode's price when it was sold or, for a rental, its rental price. That's in coins, as a price is, and `null` is the same as none. No two purchases or sales may share an `id`. A rented sale must be of an episode with a rental price, and must end after the recut and by the end of 9999 in UTC. The command reads the sales after the purchases.
 
 **The policy** has these fields:
 
@@ -72,10 +72,16 @@ If B had a `rental_price` of 7, her quote would have one of 5, lowered for her o
       "rented_until": "2027-02-10T00:00:00.000Z"}}
 
 - The policy never upgrades these rentals, and they lower no price. `owned_words`, `kept` and refunds come from old purchases alone, and an episode that's granted stays `"granted"`.
-- Nothing is due if the episode is granted, or an earlier sale bought it. Otherwise what's due is the price, or the rental price, that all of the reader's purchases earn, even those recorded after the sale. Each renewal is due in full.
+- Nothing is due if the episode is granted, or an earlier sale bought it. Otherwise what's due is the price, or the rental price, that all of the reader's purchases earn, even those recorded after the sale. It's lowered from the sale's `list_price` if it has one, and from the map's if not. Quotes always use the map's. Each renewal is due in full.
 - What's due is taken from the sale's paid coins first. What's left of each kind is `overpaid`. A sale that spent less than was due counts in full, and nobody owes anything.
 
 `overpaid` is the sale's total so far, and a purchase that arrives late can raise it. So remember what you've given back for each sale's id, and give back the difference. Keep the sales in the same order, and add new ones at the end.
+
+## Editing the map or the policy
+Every run works its statements out afresh, from the map and the policy that it's given.
+
+- **Prices can safely change only if the earlier sales have a `list_price`.** A sale without one is charged at the map's new price. A cut then tells the store to give back coins that were rightly paid, and a rise hides what was overpaid.
+- **Any other edit to the map or the policy can take back what a statement gave.** More `added_words`, a higher `grant_at_percent` or a later `effective_at` can take a grant away, and moving a passage can change a refund that's been paid. So leave all but the prices alone once statements have gone out.
 
 ## Brief statements
 With `--brief`, a statement leaves out the episodes that would only repeat the map. Take one that isn't listed to be locked, and on sale at the map's prices, even if its price is 0. If Ann had bought just old episode 1, her full statement would quote C at its list price of 8, and this would be her brief one:
@@ -132,9 +138,10 @@ These hold for every map, policy, purchase and sale that the library accepts. Mo
 - Each sale is listed just once, in its own reader's statement, in the order recorded. What's due is as Sales says above.
 - The store keeps what was due, or all that the sale spent if that's less, and takes paid coins first. The rest is `overpaid`, which is never more of a kind than the sale spent.
 - Promotional coins never change the paid coins that are overpaid.
+- Given the same purchases and sales, no change of the map's prices or rental prices alters what was due or overpaid on a sale that has a `list_price`.
 - No sale changes owned words, grants, refunds, or a quote's prices or `kept`.
 
-**Recording**
+**Recording,** while the map and the policy stay the same
 - No later purchase or sale takes away a passage that could be read, puts a granted or bought episode back on quote, makes a `rented_until` earlier, or lowers what a sale overpaid in either kind.
 - A statement depends on no other reader's purchases or sales, and recording one reader's changes nobody else's.
 - `readers()` lists just those who have a purchase or a sale, once each, in order of first appearance.

@@ -23,6 +23,11 @@ pub spec fn coins_in(payment: Payment, kind: Kind) -> Coins {
 // Some of an episode's words, such as those that a reader owns.
 pub data Share { part: Words, whole: Words } where part <= whole and whole > 0
 
+// Whether a price is the listed one for the words that the reader doesn't own, rounded down.
+pub spec fn is_lowered(price: Int, listed: Int, owned: Int, words: Int) -> Bool {
+  price * words <= listed * (words - owned) < (price + 1) * words
+}
+
 // What it costs to complete an episode. It's rounded down, since the fraction of a coin that
 // rounding up would add is a charge for text that the reader owns.
 pub fn price_to_complete(list_price: Coins, owned: Share) -> Coins {

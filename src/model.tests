@@ -21,7 +21,15 @@ const recut_day: Day = 2
 data DrawnPassage { extra_words: Few, from: Three, to: Three? }
 data DrawnListing { price: Few, rental_price: Few?, added_words: Few }
 data DrawnPurchase { is_anns: Bool, passage: u8, ends: Day?, paid: Few, promotional: Few }
-data DrawnSale { is_anns: Bool, episode: u8, ends: Day?, paid: Few, promotional: Few }
+
+data DrawnSale {
+  is_anns: Bool,
+  episode: u8,
+  ends: Day?,
+  paid: Few,
+  promotional: Few,
+  list_price: Few?,
+}
 
 // A new episode that would be empty is left out.
 fn map_from(drawn_passages: [DrawnPassage], drawn_listings: [DrawnListing; 3]) -> PassageMap {
@@ -79,6 +87,7 @@ fn sales_from(drawn_sales: [DrawnSale], map: PassageMap) -> List<Sale> {
       new_episode: map.episodes[Int(drawn.episode) % map.episodes.size].id,
       tenure: if drawn.ends is some(end) { :rented_until(day(end)) } else { :owned },
       spent: Payment { paid: drawn.paid, promotional: drawn.promotional },
+      list_price: drawn.list_price,
     })
   }
 
@@ -235,9 +244,15 @@ fn model_receipts(
       map.episodes.first_where(listed => listed.id == sale.new_episode) else panic("unlisted")
     was_bought =
       sales[..at].any(earlier => earlier.new_episode == listing.id and earlier.tenure is :owned)
+    as_sold = Listing {
+      ..listing,
+      price: sale.list_price else listing.price,
+      rental_price: sale.list_price else listing.rental_price,
+    }
+
     var due = 0
     if not was_bought
-        and model_standing(listing, map, purchases, [], policy).outcome is :quoted(quote) {
+        and model_standing(as_sold, map, purchases, [], policy).outcome is :quoted(quote) {
       due = if sale.tenure is :owned {
         quote.price
       } else {
@@ -362,12 +377,14 @@ test "every run of three sales of a merged episode agrees with the model" {
     promotional: 1,
   }
 
+  list_price: Few? = each(none, 11)
   drawn_sales = [Few(1), 3, 9].map(paid => DrawnSale {
     is_anns: true,
     episode: 0,
     ends: each(none, 3, 4),
     paid,
     promotional: 2,
+    list_price,
   })
 
   policy = Policy {

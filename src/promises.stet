@@ -1,7 +1,7 @@
 // What a reader is promised, in terms of their purchases and sales, the map and their statement.
 
 import json
-import ./coins { Kind, coins_in }
+import ./coins { Kind, coins_in, is_lowered }
 import ./conversion { Conversion, Statement }
 import ./editions { Listing, NewId, OldId, Passage, Recut, is_withdrawn_share, new_words }
 import ./losses {

@@ -4,11 +4,6 @@ part of promises
 
 spec fn receipts_of(statement: Statement) -> [Receipt] { statement.sales else [] }
 
-// Whether a price is the listed one for the words that the reader doesn't own, rounded down.
-spec fn is_lowered(price: Int, listed: Int, owned: Int, words: Int) -> Bool {
-  price * words <= listed * (words - owned) < (price + 1) * words
-}
-
 proof fn lowering_has_one_answer(listed: Int, owned: Int, words: Int) {
   claim every first: Int, second: Int {
     if is_lowered(first, listed, owned, words) and is_lowered(second, listed, owned, words) {
@@ -39,7 +34,8 @@ pub proof fn no_sale_is_listed_twice(conversion: Conversion, reader: ReaderId, o
 }
 
 // Nothing is due for an episode that's granted or already bought. Otherwise it's the price of the
-// words that all of the reader's purchases leave them lacking.
+// words that all of the reader's purchases leave them lacking, by the sale's own list price if it
+// has one, or else by the map's.
 pub proof fn what_is_due(conversion: Conversion, reader: ReaderId, at: Size, listing: Listing) {
   spec sales = conversion.sales_of(reader)
 
@@ -52,6 +48,8 @@ pub proof fn what_is_due(conversion: Conversion, reader: ReaderId, at: Size, lis
 
   claim if owns_enough(conversion, reader, listing) or buys(sales[..at], listing.id) {
     due == 0
+  } else if sales[at].list_price is some(listed) {
+    is_lowered(due, listed, owned, words)
   } else if sales[at].tenure is :owned {
     is_lowered(due, listing.price, owned, words)
   } else {
@@ -113,6 +111,7 @@ pub proof fn promotional_coins_change_no_paid_ones(
   require every index, sale in sales {
     sale.new_episode == others[index].new_episode
       and sale.tenure == others[index].tenure
+      and sale.list_price == others[index].list_price
       and sale.spent.paid == others[index].spent.paid
   }
 
@@ -160,6 +159,13 @@ pub proof fn new_prices_leave_a_past_sale_alone(
   require at < sales.size, sales[at].list_price is not none
 
   claim receipts_of(after.statement(reader))[at] == receipts_of(before.statement(reader))[at]
+
+  spec position = before.recut.positions[sales[at].new_episode]
+  spec listing = before.recut.map.episodes[position]
+  spec repriced = after.recut.map.episodes[position]
+  prove owned_words(after, reader, repriced) == owned_words(before, reader, listing)
+  what_is_due(before, reader, at, listing)
+  what_is_due(after, reader, at, repriced)
 }
 
 // Sales change nothing that comes from old purchases.

@@ -1,7 +1,7 @@
 // Sales of the new edition, what they unlock, and what was due for them.
 
 import json { Json }
-import ./coins { Coins, Payment, overpayment }
+import ./coins { Coins, Payment, Share, is_lowered, overpayment, price_to_complete }
 import ./editions { NewId, Recut }
 import ./purchases { PurchaseId, ReaderId, Tenure }
 import ./standings { Outcome, Quote, Standing }
@@ -10,6 +10,7 @@ must only panic explicitly
 
 // A reader bought or rented one episode of the new edition. Sales and purchases share their ids.
 // `list_price` is the episode's price when it was sold or, for a rental, its rental price.
+// Without one, what's due follows the map's prices, even once they've changed.
 pub data Sale is Json {
   id: PurchaseId,
   reader: ReaderId,
@@ -83,7 +84,9 @@ pub spec fn is_receipt_for(
   receipt.sale == sale.id
     and receipt.overpaid == overpayment(sale.spent, receipt.due)
     and if earned.outcome is :quoted(quote) and not buys(earlier, sale.new_episode) {
-      if sale.tenure is :owned {
+      if sale.list_price is some(listed) {
+        is_lowered(receipt.due, listed, earned.owned_words, earned.words)
+      } else if sale.tenure is :owned {
         quote.price == receipt.due
       } else {
         quote.rental_price == receipt.due
@@ -100,6 +103,7 @@ pub fn apply_sales(edit standings: List<Standing>, sales: [Sale], recut: Recut) 
   proved require every sale in sales { is_offered(sale, recut) }
   proved require every at, standing in standings {
     standing.episode == recut.map.episodes[at].id
+      and standing.owned_words <= standing.words
       and if standing.outcome is :quoted(quote) {
         quote.rented_until is none
           and (quote.rental_price is none) == (recut.map.episodes[at].rental_price is none)
@@ -130,22 +134,28 @@ pub fn apply_sales(edit standings: List<Standing>, sales: [Sale], recut: Recut) 
       )
     }
 
-    edit outcome = standings[recut.positions[sale.new_episode]].outcome
-    due = due_for(outcome, sale.tenure)
+    edit standing = standings[recut.positions[sale.new_episode]]
+    due = due_for(sale, standing)
     receipts.push(Receipt { sale: sale.id, due, overpaid: overpayment(sale.spent, due) })
-    unlock(edit outcome, sale.tenure)
+    unlock(edit standing.outcome, sale.tenure)
   }
 
   receipts
 }
 
-fn due_for(outcome: Outcome, tenure: Tenure) -> Coins {
-  proved require tenure is :owned or outcome is not :quoted(Quote { rental_price: none, .. })
+fn due_for(sale: Sale, standing: Standing) -> Coins {
+  proved require standing.owned_words <= standing.words
+  proved require sale.tenure is :owned
+    or standing.outcome is not :quoted(Quote { rental_price: none, .. })
 
-  match (outcome, tenure) {
-    (:granted | :bought, _) => 0
-    (:quoted(quote), :owned) => quote.price
-    (:quoted(quote), :rented_until(_)) => quote.rental_price else never
+  :quoted(quote) = standing.outcome else return 0
+  if sale.list_price is some(listed) {
+    return price_to_complete(listed, Share { part: standing.owned_words, whole: standing.words })
+  }
+
+  match sale.tenure {
+    :owned => quote.price
+    :rented_until(_) => quote.rental_price else never
   }
 }
 
