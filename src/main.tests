@@ -542,3 +542,22 @@ test "a negative list price is refused" with scenarios {
       == refusal(`line 1 of the sales: "list_price": must be at least 0`)
   })
 }
+
+test "a rental with a list price is accepted once its episode can't be rented" with scenarios {
+  rental = rental_of("B", "2027-02-10T00:00:00Z").replace(":10,", ":7,")
+  with_example(() => {
+    write_file("sales", listed_at("7", rental))
+    result = run_command("map policy purchases --sales sales")
+    expect charges(result) == [(5, 2, 0)]
+    expect result.stdout.contains(
+      `{"quoted":{"price":10,"kept":[{"passage":"wreck","tenure":"owned"}],"rented_until":"2027-02-10T00:00:00.000Z"}}`
+    )
+
+    write_file("sales", each(rental, listed_at("null", rental)))
+    expect run_command("map policy purchases --sales sales")
+      == refusal("line 1 of the sales: new episode B has no rental price")
+    write_file("sales", listed_at("7", rental.replace("02-10", "02-01")))
+    expect run_command("map policy purchases --sales sales")
+      == refusal("line 1 of the sales: a rental must end after the recut")
+  })
+}
