@@ -11,7 +11,7 @@ import ./losses {
 import ./policy { Policy }
 import ./purchases { Purchase, ReaderId, owns, rents }
 import ./refunds { amounts_in, losses_in, refundable }
-import ./sales { Receipt, buys, is_latest_end, is_renting }
+import ./sales { Receipt, Sale, buys, is_latest_end, is_renting }
 import ./standings { Standing }
 
 part promises_sales, promises_brief

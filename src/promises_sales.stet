@@ -168,6 +168,24 @@ pub proof fn new_prices_leave_a_past_sale_alone(
   what_is_due(after, reader, at, repriced)
 }
 
+// Nor does a change of prices decide whether such a sale is accepted.
+pub proof fn new_prices_get_no_past_sale_refused(
+  before: Conversion,
+  after: Conversion,
+  sale: Sale,
+) {
+  require is_repriced(after.recut, before.recut), after.policy == before.policy
+  require after.has_recorded(sale.id) == before.has_recorded(sale.id)
+  require sale.list_price is not none
+
+  claim accepts(after, sale) == accepts(before, sale)
+}
+
+fn accepts(take conversion: Conversion, sale: Sale) -> Bool {
+  conversion.record_sale(sale) catch _ { return false }
+  true
+}
+
 // Sales change nothing that comes from old purchases.
 pub proof fn sales_leave_purchases_alone(
   first: Conversion,
