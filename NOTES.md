@@ -18,7 +18,7 @@ A purchase is of an old episode, and a sale is of a new one.
 11. Renting a new episode never makes it mine, or opens it past the rental's end, under any policy.
 12. All that my brief statement lists is just as in my full one, and none of my refunds or sales is missing.
 13. Leaving an episode out of my brief statement never changes what I'd pay for it.
-14. No change of prices alters what was due or overpaid on my sale that has a `list_price`.
+14. No change of prices alters what was due or overpaid on my sale that has a `list_price`, or gets it refused.
 
 ## Other rules
 - A rental that's running at the recut is refunded as a purchase is, however little time it has left. One that has ended gets nothing.
@@ -28,7 +28,7 @@ A purchase is of an old episode, and a sale is of a new one.
 - `can_read` takes a passage of the map and believes its `fate`, so one from another draft of the map can get a wrong answer.
 - A passage is in at most one new episode. A map that repeats a passage or a new episode, moves a passage to an unlisted episode, or has a new episode with no text, is refused.
 - A purchase whose id was already recorded, even as a sale's, is refused as a repeated purchase, and so is one of an old episode that isn't in the map. Those are reported, in that order, before a rental that ends after 9999.
-- A sale is refused for the first of these that applies: its id is taken, its episode isn't a new one of the map, or it's a rental that ends after 9999, that ends at or before the recut, or whose episode has no rental price. That's so even if nothing would have been due.
+- A sale is refused for the first of these that applies: its id is taken, its episode isn't a new one of the map, or it's a rental that ends after 9999, that ends at or before the recut, or that has no `list_price` when its episode has no rental price. That's so even if nothing would have been due.
 - A rental price may be 0, or more than the price. One that's `null` is the same as none.
 - A rented sale is due in full, even if an earlier rental, of either edition, already lasts longer.
 - Two purchases of one episode are each refunded. Of two rentals, the later end counts.

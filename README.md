@@ -32,7 +32,7 @@ example/ has one of each.
 
 **A purchase** has an `id`, a `reader`, an old `episode`, the `paid` and `promotional` coins that were `spent`, and a `tenure`, which is `"owned"` or `{"rented_until": TIME}`. A rental must end by the end of 9999 in UTC, since RFC 3339 can't write a later time. One that doesn't is refused under any policy, so write "forever" as `9999-12-31T23:59:59Z`, and not as `9999-12-31T23:59:59-08:00`.
 
-**A sale** has a purchase's fields, but with `new_episode` in place of `episode`. It may have a `list_price`, which is the episode's price when it was sold or, for a rental, its rental price. That's in coins, as a price is, and `null` is the same as none. No two purchases or sales may share an `id`. A rented sale must be of an episode with a rental price, and must end after the recut and by the end of 9999 in UTC. The command reads the sales after the purchases.
+**A sale** has a purchase's fields, but with `new_episode` in place of `episode`. It may have a `list_price`, which is the episode's price when it was sold or, for a rental, its rental price. That's in coins, as a price is, and `null` is the same as none. No two purchases or sales may share an `id`. A rented sale must have a `list_price` or be of an episode with a rental price, and must end after the recut and by the end of 9999 in UTC. The command reads the sales after the purchases.
 
 **The policy** has these fields:
 
@@ -80,7 +80,7 @@ If B had a `rental_price` of 7, her quote would have one of 5, lowered for her o
 ## Editing the map or the policy
 Every run works its statements out afresh, from the map and the policy that it's given.
 
-- **Prices can safely change only if the earlier sales have a `list_price`.** A sale without one is charged at the map's new price. A cut then tells the store to give back coins that were rightly paid, and a rise hides what was overpaid.
+- **Prices can safely change only if the earlier sales have a `list_price`.** A sale without one is charged at the map's new price. A cut then tells the store to give back coins that were rightly paid, and a rise hides what was overpaid. If it's a rental, taking its episode's `rental_price` out gets it refused, and the command prints no statement.
 - **Any other edit to the map or the policy can take back what a statement gave.** More `added_words`, a higher `grant_at_percent` or a later `effective_at` can take a grant away, and moving a passage can change a refund that's been paid. So leave all but the prices alone once statements have gone out.
 
 ## Brief statements
@@ -138,14 +138,14 @@ These hold for every map, policy, purchase and sale that the library accepts. Mo
 - Each sale is listed just once, in its own reader's statement, in the order recorded. What's due is as Sales says above.
 - The store keeps what was due, or all that the sale spent if that's less, and takes paid coins first. The rest is `overpaid`, which is never more of a kind than the sale spent.
 - Promotional coins never change the paid coins that are overpaid.
-- Given the same purchases and sales, no change of the map's prices or rental prices alters what was due or overpaid on a sale that has a `list_price`.
+- Given the same purchases and sales, no change of the map's prices or rental prices alters what was due or overpaid on a sale that has a `list_price`, or whether it's accepted.
 - No sale changes owned words, grants, refunds, or a quote's prices or `kept`.
 
 **Recording,** while the map and the policy stay the same
 - No later purchase or sale takes away a passage that could be read, puts a granted or bought episode back on quote, makes a `rented_until` earlier, or lowers what a sale overpaid in either kind.
 - A statement depends on no other reader's purchases or sales, and recording one reader's changes nobody else's.
 - `readers()` lists just those who have a purchase or a sale, once each, in order of first appearance.
-- A purchase or a sale is refused exactly when its id is taken, its episode isn't in the map, or it's a rental that can't be honored. That means one that ends after 9999 in UTC or, for a sale, one that ends at or before the recut or whose episode has no rental price. A refusal changes nothing.
+- A purchase or a sale is refused exactly when its id is taken, its episode isn't in the map, or it's a rental that can't be honored. That means one that ends after 9999 in UTC or, for a sale, one that ends at or before the recut, or that has no `list_price` when its episode has no rental price. A refusal changes nothing.
 - A map is refused exactly when it repeats a passage or a new episode, moves a passage to an unlisted episode, or has an episode that's empty or too long to count in 64 bits.
 
 **Brief statements**

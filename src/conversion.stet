@@ -214,7 +214,8 @@ pub fn Conversion.record(edit self, purchase: Purchase) fails PurchaseError {
 pub fn Conversion.record_sale(edit self, sale: Sale) fails SaleError {
   spec is_repeated = (old self).has_recorded(sale.id)
   spec is_listed = any listing in (old @recut).map.episodes {
-    listing.id == sale.new_episode and (sale.tenure is :owned or listing.rental_price is not none)
+    listing.id == sale.new_episode
+      and (sale.tenure is :owned or sale.list_price is not none or listing.rental_price is not none)
   }
 
   spec ends_out_of_range = sale.tenure is :rented_until(end)
@@ -245,7 +246,9 @@ pub fn Conversion.record_sale(edit self, sale: Sale) fails SaleError {
   at = @recut.positions.get(sale.new_episode) else fail SaleError.unknown_episode(sale.new_episode)
   if ends_after_9999(sale.tenure) { fail SaleError.rental_ends_too_late }
   if not sale.tenure.lasts_past(@policy.effective_at) { fail SaleError.rental_ends_too_early }
-  if sale.tenure is :rented_until(_) and @recut.map.episodes[at].rental_price is none {
+  if sale.tenure is :rented_until(_)
+      and sale.list_price is none
+      and @recut.map.episodes[at].rental_price is none {
     fail SaleError.no_rental_price(sale.new_episode)
   }
 

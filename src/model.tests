@@ -118,9 +118,10 @@ fn model_tenure(passage: Passage, purchases: [Purchase], policy: Policy) -> Tenu
 fn model_accepts(sale: Sale, map: PassageMap, policy: Policy) -> Bool {
   :rented_until(end) = sale.tenure else return true
   end > policy.effective_at
-    and map.episodes.any(
-      listing => listing.id == sale.new_episode and listing.rental_price is not none
-    )
+    and (sale.list_price is not none
+      or map.episodes.any(
+        listing => listing.id == sale.new_episode and listing.rental_price is not none
+      ))
 }
 
 fn model_standing(

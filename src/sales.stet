@@ -23,10 +23,12 @@ pub data Sale is Json {
 // `overpaid` is all that the store should give back of a sale, including any that it already has.
 pub data Receipt { sale: PurchaseId, due: Coins, overpaid: Payment }
 
-// Whether the map has the sale's episode, with a price for its tenure.
+// Whether the map has the sale's episode, and either it or the sale has a price for its tenure.
 pub spec fn is_offered(sale: Sale, recut: Recut) -> Bool {
   recut.positions.get(sale.new_episode) is some(at)
-    and (sale.tenure is :owned or recut.map.episodes[at].rental_price is not none)
+    and (sale.tenure is :owned
+      or sale.list_price is not none
+      or recut.map.episodes[at].rental_price is not none)
 }
 
 // Whether one of these sales bought a new episode.
@@ -146,6 +148,7 @@ pub fn apply_sales(edit standings: List<Standing>, sales: [Sale], recut: Recut) 
 fn due_for(sale: Sale, standing: Standing) -> Coins {
   proved require standing.owned_words <= standing.words
   proved require sale.tenure is :owned
+    or sale.list_price is not none
     or standing.outcome is not :quoted(Quote { rental_price: none, .. })
 
   :quoted(quote) = standing.outcome else return 0

@@ -86,6 +86,20 @@ test "a sale is refused for the first of its mistakes, and changes nothing" {
   conversion.record_sale(sale("s2", reader, "B", :rented_until(february(1) + 1us)))
 }
 
+test "a list price excuses a missing rental price, and no other mistake" {
+  var conversion = example_with([])
+  late = Sale { ..sale("p1", "cy", "1", :rented_until(year_10000())), list_price: 3 }
+  expect conversion.record_sale(late) fails :repeated_id("p1")
+  expect conversion.record_sale(Sale { ..late, id: "s1" }) fails :unknown_episode("1")
+
+  rental = Sale { ..late, id: "s1", new_episode: "A" }
+  expect conversion.record_sale(rental) fails :rental_ends_too_late
+  expect conversion.record_sale(Sale { ..rental, tenure: until(1) }) fails :rental_ends_too_early
+  conversion.record_sale(Sale { ..rental, tenure: until(10) })
+  expect charges(conversion, "cy") == [(3, 7, 0)]
+  expect readable(conversion.brief_statement("cy"), february(9)) == ["storm"]
+}
+
 test "a rental that ends after 9999 is too late, even if the recut is later still" {
   end = year_10000()
   var conversion = Conversion(with_no_records().recut, Policy { effective_at: end + 1h })
