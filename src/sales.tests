@@ -2,8 +2,9 @@
 // So Ann owns 400 of B's 1,400 words and is granted C, and Bo rents old episode 2 until February 3.
 import json
 import time
+import ./coins { Words }
 import ./conversion { Conversion, Statement }
-import ./editions { PassageId, PassageMap }
+import ./editions { Listing, PassageId, PassageMap }
 import ./policy { Policy, Rentals }
 import ./purchases { Purchase }
 import ./sample { map_with_rentals, purchase }
@@ -138,11 +139,11 @@ test "a rented sale isn't upgraded, and the latest end counts" {
   )
   expect readable(renting, february(10) - 1us) == ["wreck", "island"]
   expect readable(renting, february(10)).is_empty()
-  expect charges(conversion, "cy") == [(7, 0, 0), (7, 0, 0)]
+  expect charges(conversion, "cy") == [(7, 0, 0), (0, 7, 0)]
 
   conversion.record_sale(sale("s3", "cy", "B", :owned, paid: 14))
   expect conversion.statement("cy").episodes[1].outcome is :bought
-  expect charges(conversion, "cy") == [(7, 0, 0), (7, 0, 0), (14, 0, 0)]
+  expect charges(conversion, "cy") == [(7, 0, 0), (0, 7, 0), (14, 0, 0)]
 }
 
 test "a rented sale that ends before an old rental doesn't cut it short" {
@@ -199,4 +200,54 @@ test "a purchase that arrives late lowers what was due" {
   conversion.record(purchase("p4", "2", :owned))
   expect charges(conversion, "ann") == [(0, 8, 6)]
   expect conversion.statement("ann").episodes[1].outcome is :granted
+}
+
+// The example's map and policy, with no records, but A can be rented for 3 coins.
+fn with_a_for_rent(added_words: Words = 0) -> Conversion {
+  example = with_no_records()
+  var map = copy example.recut.map
+  map.episodes[0] = Listing { id: "A", price: 6, rental_price: 3, added_words }
+  Conversion(Recut(map), example.policy)
+}
+
+test "nothing is due on a rental that ends no later than an earlier one" {
+  var conversion = with_a_for_rent()
+  for at, day in [u8(10), 10, 5, 11] {
+    conversion.record_sale(sale(PurchaseId("s{at}"), "cy", "A", until(day), 2, promotional: 1))
+  }
+
+  rentals: List<(Int, Int, Int)> = [(3, 0, 0), (0, 2, 1), (0, 2, 1), (3, 0, 0)]
+  expect charges(conversion, "cy") == rentals
+
+  conversion.record_sale(sale("s4", "cy", "A", :owned, paid: 6))
+  expect charges(conversion, "cy") == rentals + [(6, 0, 0)]
+}
+
+test "nothing is due on a rental if an old one opens the whole episode for as long" {
+  june_1 = february(1) + 24h * 120
+  (end, added_words, charge) = each(
+    (february(10), Words(0), (0, 3, 0)),
+    (june_1, 0, (0, 3, 0)),
+    (june_1 + 1us, 0, (3, 0, 0)),
+    (june_1 + 24h, 0, (3, 0, 0)),
+    (june_1, 1, (3, 0, 0)),
+  )
+
+  var conversion = with_a_for_rent(added_words)
+  conversion.record(purchase("p1", "1", :rented_until(june_1)))
+  conversion.record_sale(sale("s1", "ann", "A", :rented_until(end), paid: 3))
+  expect charges(conversion, "ann") == [charge]
+}
+
+test "an old rental that arrives late can leave nothing due, and changes no quote" {
+  var conversion = example_with([sale("s1", "ann", "B", until(10), paid: 4, promotional: 3)])
+  expect charges(conversion, "ann") == [(5, 0, 2)]
+
+  conversion.record(purchase("p4", "2", until(9)))
+  expect charges(conversion, "ann") == [(5, 0, 2)]
+
+  conversion.record(purchase("p5", "2", until(10)))
+  expect charges(conversion, "ann") == [(0, 4, 3)]
+  expect conversion.statement("ann").episodes[1].outcome
+    is :quoted(Quote { price: 10, rental_price: some(5), .. })
 }
