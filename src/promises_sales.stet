@@ -308,6 +308,38 @@ pub proof fn later_records_lower_no_overpayment(
   what_is_due(later, reader, at, listing)
 }
 
+// A reader never pays to rent an episode that her statement already let her read, whole, at the
+// rental's last moment. Added text is in no passage, so only the episode's outcome can open it.
+pub proof fn nothing_is_paid_to_rent_what_could_be_read(
+  earlier: Conversion,
+  later: Conversion,
+  reader: ReaderId,
+  at: Size,
+  end: Moment,
+) {
+  require comes_after(later, earlier, reader)
+  require earlier.sales_of(reader).size <= at < later.sales_of(reader).size
+
+  spec sale = later.sales_of(reader)[at]
+  spec position = earlier.recut.positions[sale.new_episode]
+  spec listing = earlier.recut.map.episodes[position]
+  spec statement = earlier.statement(reader)
+  spec last_moment = end - 1us
+
+  require sale.tenure == :rented_until(end)
+  require every passage in earlier.recut.map.passages {
+    if passage.fate == :moved_to(listing.id) { statement.can_read(passage, last_moment) }
+  }
+
+  require if listing.added_words > 0 and statement.episodes[position].outcome is :quoted(quote) {
+    quote.rented_until is some(rented_until) and last_moment < rented_until
+  }
+
+  spec receipt = receipts_of(later.statement(reader))[at]
+
+  claim receipt.due == 0 and receipt.overpaid == sale.spent
+}
+
 // Under any policy, a reader's rentals of a new episode don't make it theirs, and once those have
 // ended it's as if it was never rented. `without` has just the sales that bought an episode.
 pub proof fn a_rented_sale_only_lasts_until_its_end(
