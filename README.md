@@ -72,7 +72,9 @@ If B had a `rental_price` of 7, her quote would have one of 5, lowered for her o
       "rented_until": "2027-02-10T00:00:00.000Z"}}
 
 - The policy never upgrades these rentals, and they lower no price. `owned_words`, `kept` and refunds come from old purchases alone, and an episode that's granted stays `"granted"`.
-- Nothing is due if the episode is granted, or an earlier sale bought it. Otherwise what's due is the price, or the rental price, that all of the reader's purchases earn, even those recorded after the sale. It's lowered from the sale's `list_price` if it has one, and from the map's if not. Quotes always use the map's. Each renewal is due in full.
+- Nothing is due if the episode is granted, or an earlier sale bought it.
+- Nor is anything due on a rental that adds nothing. That's so if an earlier rented sale of the episode ends no sooner. It's also so if the episode has no added words, and the reader's purchases, even those recorded after the sale, open every one of its passages until the rental ends.
+- Otherwise what's due is the price, or the rental price, that all of the reader's purchases earn, even those recorded after the sale. It's lowered from the sale's `list_price` if it has one, and from the map's if not. Quotes always use the map's. A rental is due in full however little time it adds.
 - What's due is taken from the sale's paid coins first. What's left of each kind is `overpaid`. A sale that spent less than was due counts in full, and nobody owes anything.
 
 `overpaid` is the sale's total so far, and a purchase that arrives late can raise it. So remember what you've given back for each sale's id, and give back the difference. Keep the sales in the same order, and add new ones at the end.
@@ -136,6 +138,7 @@ These hold for every map, policy, purchase and sale that the library accepts. Mo
 
 **Sales**
 - Each sale is listed just once, in its own reader's statement, in the order recorded. What's due is as Sales says above.
+- A rental has nothing due, and all that it spent is overpaid, if the reader's statement before it already opened the whole episode until its end.
 - The store keeps what was due, or all that the sale spent if that's less, and takes paid coins first. The rest is `overpaid`, which is never more of a kind than the sale spent.
 - Promotional coins never change the paid coins that are overpaid.
 - Given the same purchases and sales, no change of the map's prices or rental prices alters what was due or overpaid on a sale that has a `list_price`, or whether it's accepted.

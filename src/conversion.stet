@@ -7,7 +7,7 @@ import ./policy { Policy }
 import ./purchases { Purchase, PurchaseId, ReaderId, Tenure, holdings_of }
 import ./refunds { Refund, refunds_of }
 import ./sales { Receipt, Sale, apply_sales, follows_sales, is_offered, is_receipt_for }
-import ./standings { Standing, standing_in }
+import ./standings { Standing, standing_in, tenure_of_whole }
 
 must only panic explicitly
 
@@ -277,14 +277,15 @@ pub fn Conversion.statement(self, reader: ReaderId) -> Statement {
     receipts.size == sales.size and every at, sale in sales {
       spec episode = @recut.episodes[@recut.positions[sale.new_episode]]
       spec earned = standing_in(episode, holdings_of(purchases, @policy), @policy.grant_at_percent)
-      is_receipt_for(receipts[at], sale, sales[..at], earned)
+      spec held = tenure_of_whole(episode, holdings_of(purchases, @policy))
+      is_receipt_for(receipts[at], sale, sales[..at], earned, held)
     }
   }
 
   holdings = holdings_of(@purchases_of(reader), @policy)
   var episodes =
     @recut.episodes.map(episode => standing_in(episode, holdings, @policy.grant_at_percent))
-  receipts = apply_sales(edit episodes, @sales_of(reader), @recut)
+  receipts = apply_sales(edit episodes, @sales_of(reader), @recut, holdings)
   refunds = refunds_of(@purchases_of(reader), @recut, @policy)
   Statement { reader, episodes, refunds, sales: if receipts.is_empty() { none } else { receipts } }
 }

@@ -233,6 +233,30 @@ fn model_refunds(purchases: [Purchase], map: PassageMap, policy: Policy) -> List
   refunds
 }
 
+// Whether a rental ends no later than an earlier one, or than the reader's hold on each word.
+fn model_adds_nothing(
+  sale: Sale,
+  earlier: [Sale],
+  listing: Listing,
+  map: PassageMap,
+  purchases: [Purchase],
+  policy: Policy,
+) -> Bool {
+  :rented_until(end) = sale.tenure else return false
+  was_rented = earlier.any(
+    other => other.new_episode == listing.id and other.tenure is :rented_until(last) and last >= end
+  )
+
+  words = words_of(map.passages.filter(passage => passage.fate == :moved_to(listing.id)))
+  open_words = words.count(word => match model_tenure(word, purchases, policy) {
+    some(:owned) => true
+    some(:rented_until(last)) => last >= end
+    none => false
+  })
+
+  was_rented or open_words == words.size + listing.added_words
+}
+
 fn model_receipts(
   sales: [Sale],
   map: PassageMap,
@@ -253,6 +277,7 @@ fn model_receipts(
 
     var due = 0
     if not was_bought
+        and not model_adds_nothing(sale, sales[..at], listing, map, purchases, policy)
         and model_standing(as_sold, map, purchases, [], policy).outcome is :quoted(quote) {
       due = if sale.tenure is :owned {
         quote.price
@@ -358,7 +383,18 @@ test "every mix of buying and renting a merged episode agrees with the model" {
     rentals: each(Rentals.all),
   }
 
-  compare_with_model(map, purchases_from(drawn_purchases, map), [], policy)
+  rentals_of_it = [Day(3), 4].map(ends => DrawnSale {
+    is_anns: true,
+    episode: 0,
+    ends,
+    paid: 3,
+    promotional: 1,
+    list_price: none,
+  })
+
+  purchases = purchases_from(drawn_purchases, map)
+  compare_with_model(map, purchases, [], policy)
+  compare_with_model(map, purchases, sales_from(rentals_of_it, map), policy)
 }
 
 test "every run of three sales of a merged episode agrees with the model" {

@@ -9,10 +9,10 @@ import ./losses {
   rounding_has_one_answer, total_ignores_order,
 }
 import ./policy { Policy }
-import ./purchases { Purchase, ReaderId, owns, rents }
+import ./purchases { Purchase, ReaderId, holdings_of, owns, rents }
 import ./refunds { amounts_in, losses_in, refundable }
 import ./sales { Receipt, Sale, buys, is_latest_end, is_renting }
-import ./standings { Standing }
+import ./standings { Standing, tenure_of_whole }
 
 part promises_sales, promises_brief
 

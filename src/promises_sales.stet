@@ -33,9 +33,47 @@ pub proof fn no_sale_is_listed_twice(conversion: Conversion, reader: ReaderId, o
   }
 }
 
-// Nothing is due for an episode that's granted or already bought. Otherwise it's the price of the
-// words that all of the reader's purchases leave them lacking, by the sale's own list price if it
-// has one, or else by the map's.
+// Whether the episode has no added text, and the reader owns or is still renting each passage of
+// it.
+spec fn holds_whole(
+  conversion: Conversion,
+  reader: ReaderId,
+  listing: Listing,
+  moment: Moment,
+) -> Bool {
+  purchases = conversion.purchases_of(reader)
+  listing.added_words == 0 and every passage in conversion.recut.map.passages {
+    if passage.fate == :moved_to(listing.id) {
+      owns(purchases, conversion.policy, passage.from) or rents(purchases, passage.from, moment)
+    }
+  }
+}
+
+proof fn whole_tenure_follows_purchases(
+  conversion: Conversion,
+  reader: ReaderId,
+  at: Size,
+  end: Moment,
+) {
+  require at < conversion.recut.episodes.size, end > conversion.policy.effective_at
+
+  spec episode = conversion.recut.episodes[at]
+  spec purchases = conversion.purchases_of(reader)
+  spec holdings = holdings_of(purchases, conversion.policy)
+
+  claim (tenure_of_whole(episode, holdings) is some(held) and held.lasts_until(end))
+    == holds_whole(conversion, reader, conversion.recut.map.episodes[at], end - 1us)
+
+  prove every old_id: OldId {
+    (holdings.get(old_id) is some(tenure) and tenure.lasts_until(end))
+      == (owns(purchases, conversion.policy, old_id) or rents(purchases, old_id, end - 1us))
+  }
+}
+
+// Nothing is due for an episode that's granted or already bought, or for a rental whose last moment
+// is covered by an earlier one or by the reader's purchases. Otherwise it's the price of the words
+// that all of those purchases leave them lacking, by the sale's own list price if it has one, or
+// else by the map's.
 pub proof fn what_is_due(conversion: Conversion, reader: ReaderId, at: Size, listing: Listing) {
   spec sales = conversion.sales_of(reader)
 
@@ -45,8 +83,11 @@ pub proof fn what_is_due(conversion: Conversion, reader: ReaderId, at: Size, lis
   spec due = receipts_of(conversion.statement(reader))[at].due
   spec owned = owned_words(conversion, reader, listing)
   spec words = new_words(listing, conversion.recut.map.passages)
+  spec is_covered = sales[at].tenure is :rented_until(end)
+    and (is_renting(sales[..at], listing.id, end - 1us)
+      or holds_whole(conversion, reader, listing, end - 1us))
 
-  claim if owns_enough(conversion, reader, listing) or buys(sales[..at], listing.id) {
+  claim if owns_enough(conversion, reader, listing) or buys(sales[..at], listing.id) or is_covered {
     due == 0
   } else if sales[at].list_price is some(listed) {
     is_lowered(due, listed, owned, words)
@@ -57,6 +98,9 @@ pub proof fn what_is_due(conversion: Conversion, reader: ReaderId, at: Size, lis
   }
 
   grants_follow_the_policy(conversion, reader, conversion.recut.positions[listing.id])
+  if sales[at].tenure is :rented_until(end) {
+    whole_tenure_follows_purchases(conversion, reader, conversion.recut.positions[listing.id], end)
+  }
 }
 
 // A quote has the same prices, whatever the reader has rented, and shows when their rentals end.
@@ -331,13 +375,38 @@ pub proof fn nothing_is_paid_to_rent_what_could_be_read(
     if passage.fate == :moved_to(listing.id) { statement.can_read(passage, last_moment) }
   }
 
-  require if listing.added_words > 0 and statement.episodes[position].outcome is :quoted(quote) {
+  require if statement.episodes[position].outcome is :quoted(quote) and listing.added_words > 0 {
     quote.rented_until is some(rented_until) and last_moment < rented_until
   }
 
   spec receipt = receipts_of(later.statement(reader))[at]
 
   claim receipt.due == 0 and receipt.overpaid == sale.spent
+
+  spec sales = earlier.sales_of(reader)
+  grants_follow_the_policy(earlier, reader, position)
+  what_is_quoted(earlier, reader, position)
+  owned_words_only_grow(earlier, later, reader, listing)
+  what_is_due(later, reader, at, listing)
+  prove last_moment >= earlier.policy.effective_at
+  prove sales.is_prefix_of(later.sales_of(reader)[..at])
+  if not (owns_enough(earlier, reader, listing)
+      or buys(sales, listing.id)
+      or is_renting(sales, listing.id, last_moment)) {
+    prove listing.added_words == 0
+    prove every passage in earlier.recut.map.passages {
+      if passage.fate == :moved_to(listing.id) {
+        owns(earlier.purchases_of(reader), earlier.policy, passage.from)
+          or rents(earlier.purchases_of(reader), passage.from, last_moment)
+      }
+    } by {
+      if passage.fate == :moved_to(listing.id) {
+        just_what_is_held_or_granted_can_be_read(earlier, reader, position, passage, last_moment)
+      }
+    }
+
+    prove holds_whole(later, reader, listing, last_moment)
+  }
 }
 
 // Under any policy, a reader's rentals of a new episode don't make it theirs, and once those have

@@ -29,6 +29,13 @@ pub fn Tenure.lasts_past(self, moment: Moment) -> Bool {
   }
 }
 
+pub fn Tenure.lasts_until(self, moment: Moment) -> Bool {
+  match self {
+    :owned => true
+    :rented_until(end) => moment <= end
+  }
+}
+
 // Whether these purchases make their reader the owner of an old episode.
 pub spec fn owns(purchases: [Purchase], policy: Policy, episode: OldId) -> Bool {
   (any purchase in purchases { purchase.episode == episode and purchase.tenure is :owned })

@@ -3,8 +3,8 @@
 import json { Json }
 import ./coins { Coins, Payment, Share, is_lowered, overpayment, price_to_complete }
 import ./editions { NewId, Recut }
-import ./purchases { PurchaseId, ReaderId, Tenure }
-import ./standings { Outcome, Quote, Standing }
+import ./purchases { Holdings, PurchaseId, ReaderId, Tenure }
+import ./standings { Outcome, Quote, Standing, tenure_of_whole }
 
 must only panic explicitly
 
@@ -76,31 +76,50 @@ pub spec fn follows_sales(standing: Standing, earned: Standing, sales: [Sale]) -
     }
 }
 
+// Whether a sale is a rental that ends no later than an earlier one of its episode, or than `held`,
+// which is how long the reader's purchases open all of it.
+spec fn adds_nothing(sale: Sale, earlier: [Sale], held: Tenure?) -> Bool {
+  sale.tenure is :rented_until(end)
+    and ((held is some(tenure) and tenure.lasts_until(end)) or any other in earlier {
+      other.new_episode == sale.new_episode
+        and other.tenure is :rented_until(other_end)
+        and end <= other_end
+    })
+}
+
 // Whether this is the receipt for a sale, given the earlier ones and what the purchases earned.
 pub spec fn is_receipt_for(
   receipt: Receipt,
   sale: Sale,
   earlier: [Sale],
   earned: Standing,
+  held: Tenure?,
 ) -> Bool {
   receipt.sale == sale.id
     and receipt.overpaid == overpayment(sale.spent, receipt.due)
-    and if earned.outcome is :quoted(quote) and not buys(earlier, sale.new_episode) {
-      if sale.list_price is some(listed) {
-        is_lowered(receipt.due, listed, earned.owned_words, earned.words)
-      } else if sale.tenure is :owned {
-        quote.price == receipt.due
-      } else {
-        quote.rental_price == receipt.due
-      }
-    } else {
-      receipt.due == 0
-    }
+    and if earned.outcome is :quoted(quote)
+        and not buys(earlier, sale.new_episode)
+        and not adds_nothing(sale, earlier, held) {
+          if sale.list_price is some(listed) {
+            is_lowered(receipt.due, listed, earned.owned_words, earned.words)
+          } else if sale.tenure is :owned {
+            quote.price == receipt.due
+          } else {
+            quote.rental_price == receipt.due
+          }
+        } else {
+          receipt.due == 0
+        }
 }
 
 // Applies one reader's sales to their standings, which are in the map's order. Each sale is
 // charged by the standing that the earlier ones left.
-pub fn apply_sales(edit standings: List<Standing>, sales: [Sale], recut: Recut) -> List<Receipt> {
+pub fn apply_sales(
+  edit standings: List<Standing>,
+  sales: [Sale],
+  recut: Recut,
+  holdings: Holdings,
+) -> List<Receipt> {
   proved require standings.size == recut.map.episodes.size
   proved require every sale in sales { is_offered(sale, recut) }
   proved require every at, standing in standings {
@@ -120,24 +139,34 @@ pub fn apply_sales(edit standings: List<Standing>, sales: [Sale], recut: Recut) 
   claim every at, standing in standings { follows_sales(standing, earned[at], sales) }
   claim result.size == sales.size
   claim every at, sale in sales {
-    is_receipt_for(result[at], sale, sales[..at], earned[recut.positions[sale.new_episode]])
+    spec position = recut.positions[sale.new_episode]
+    spec held = tenure_of_whole(recut.episodes[position], holdings)
+    is_receipt_for(result[at], sale, sales[..at], earned[position], held)
   }
 
+  // An episode's passages are gone through once, however many sales it has.
+  var whole_tenures = Map<Size, Tenure?>()
   var receipts = List<Receipt>()
   for done, sale in sales {
     invariant standings.size == earned.size and receipts.size == done
     invariant every at, standing in standings { follows_sales(standing, earned[at], sales[..done]) }
     invariant every at in 0..done {
-      is_receipt_for(
-        receipts[at],
-        sales[at],
-        sales[..at],
-        earned[recut.positions[sales[at].new_episode]],
-      )
+      spec position = recut.positions[sales[at].new_episode]
+      spec held = tenure_of_whole(recut.episodes[position], holdings)
+      is_receipt_for(receipts[at], sales[at], sales[..at], earned[position], held)
     }
 
-    edit standing = standings[recut.positions[sale.new_episode]]
-    due = due_for(sale, standing)
+    invariant every position, held in whole_tenures {
+      position < recut.episodes.size and held == tenure_of_whole(recut.episodes[position], holdings)
+    }
+
+    position = recut.positions[sale.new_episode]
+    held = whole_tenures.get_or_insert_by(
+      position,
+      () => tenure_of_whole(recut.episodes[position], holdings),
+    )
+    edit standing = standings[position]
+    due = due_for(sale, standing, held)
     receipts.push(Receipt { sale: sale.id, due, overpaid: overpayment(sale.spent, due) })
     unlock(edit standing.outcome, sale.tenure)
   }
@@ -145,13 +174,14 @@ pub fn apply_sales(edit standings: List<Standing>, sales: [Sale], recut: Recut) 
   receipts
 }
 
-fn due_for(sale: Sale, standing: Standing) -> Coins {
+fn due_for(sale: Sale, standing: Standing, held: Tenure?) -> Coins {
   proved require standing.owned_words <= standing.words
   proved require sale.tenure is :owned
     or sale.list_price is not none
     or standing.outcome is not :quoted(Quote { rental_price: none, .. })
 
   :quoted(quote) = standing.outcome else return 0
+  if sale.tenure is :rented_until(end) and is_open_until(end, quote, held) { return 0 }
   if sale.list_price is some(listed) {
     return price_to_complete(listed, Share { part: standing.owned_words, whole: standing.words })
   }
@@ -160,6 +190,12 @@ fn due_for(sale: Sale, standing: Standing) -> Coins {
     :owned => quote.price
     :rented_until(_) => quote.rental_price else never
   }
+}
+
+// Whether an earlier rental or the reader's purchases already open the whole episode until then.
+fn is_open_until(end: Moment, quote: Quote, held: Tenure?) -> Bool {
+  (quote.rented_until is some(latest) and end <= latest)
+    or (held is some(tenure) and tenure.lasts_until(end))
 }
 
 // The policy isn't asked, since it never upgrades these rentals.

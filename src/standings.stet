@@ -115,6 +115,25 @@ pub fn standing_in(episode: Episode, holdings: Holdings, grant_at_percent: Perce
   Standing { episode: episode.listing.id, words: episode.words, owned_words, outcome }
 }
 
+// For how long a reader's old purchases open all of an episode's text, or none if they never do.
+pub fn tenure_of_whole(episode: Episode, holdings: Holdings) -> Tenure? {
+  claim every moment: Moment {
+    (result is some(whole) and whole.lasts_until(moment))
+      == (episode.listing.added_words == 0 and every passage in episode.passages {
+        holdings.get(passage.from) is some(tenure) and tenure.lasts_until(moment)
+      })
+  }
+
+  if episode.listing.added_words > 0 { return none }
+  var shortest = Tenure.owned
+  for passage in episode.passages {
+    tenure = try holdings.get(passage.from)
+    if tenure is :rented_until(end) and shortest.lasts_until(end) { shortest = tenure }
+  }
+
+  shortest
+}
+
 fn earns_grant(owned: Share, grant_at_percent: Percent) -> Bool {
   i128(owned.part) * 100 >= i128(owned.whole) * grant_at_percent
 }

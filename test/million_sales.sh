@@ -36,16 +36,18 @@ awk 'BEGIN {
   }
 }' | "$PROGRAM" map.json policy.json --sales sales.jsonl > statements
 
-# Each reader's episodes that are bought and rented, and sales at the list price and the rental
-# price. None of the 1,000 owns any of the text that they bought.
+# Each reader's episodes that are bought and rented, and sales at the list price, at the rental
+# price and with nothing due. None of the 1,000 owns any of the text that they bought, and only Cy's
+# first rental of each episode adds anything.
 awk 'BEGIN {
-  for (r = 0; r < 3000; r++) print r, r < 1000 ? "500 0 500 0" : "0 0 0 0"
-  print "cy 0 1200 0 500000"
+  for (r = 0; r < 3000; r++) print r, r < 1000 ? "500 0 500 0 0" : "0 0 0 0 0"
+  print "cy 0 1200 0 1200 498800"
 }' > expected
 awk '{
   split(substr($0, 1, 30), start, "\"")
   print start[4], gsub(/"bought"/, "&"), gsub(/"rented_until"/, "&"),
     gsub(/"due":10,"overpaid":."paid":0,"promotional":2}/, "&"),
-    gsub(/"due":5,"overpaid":."paid":3,"promotional":4}/, "&")
+    gsub(/"due":5,"overpaid":."paid":3,"promotional":4}/, "&"),
+    gsub(/"due":0,"overpaid":."paid":8,"promotional":4}/, "&")
 }' statements > actual
 diff expected actual
