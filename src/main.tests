@@ -561,3 +561,21 @@ test "a rental with a list price is accepted once its episode can't be rented" w
       == refusal("line 1 of the sales: a rental must end after the recut")
   })
 }
+
+test "an option that's given twice is refused, and no statement is printed" with scenarios {
+  (options, repeated) = each(
+    ("--sales january --sales february", "--sales"),
+    ("--sales january --sales january", "--sales"),
+    ("--sales=january --brief --sales february", "--sales"),
+    ("--reader ann --reader bo", "--reader"),
+    ("--reader ann --reader=ann", "--reader"),
+    ("--brief --brief", "--brief"),
+  )
+
+  with_example(() => {
+    write_file("january", sold)
+    write_file("february", sold.replace("s1", "s2").replace("ann", "cy"))
+    expect run_command("map policy purchases {options}")
+      == CommandResult { exit_code: 2, stderr: "recut: {repeated} was given twice (see --help)\n" }
+  })
+}
