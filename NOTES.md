@@ -20,6 +20,7 @@ A purchase is of an old episode, and a sale is of a new one.
 13. Leaving an episode out of my brief statement never changes what I'd pay for it.
 14. No change of prices alters what was due or overpaid on my sale that has a `list_price`, or gets it refused.
 15. I never pay to rent an episode that I could already read, whole, until that rental's end.
+16. A repeated option never silently loses my record.
 
 ## Other rules
 - A rental that's running at the recut is refunded as a purchase is, however little time it has left. One that has ended gets nothing.
@@ -39,5 +40,5 @@ A purchase is of an old episode, and a sale is of a new one.
 - A refund of no coins is still listed. Every run on the same purchases, in the same order, lists the same refunds, so a store should pay each purchase's id once.
 - A brief statement reads no clock, so a rental that ends after the recut keeps its episode listed even once it has ended. One that had ended by the recut doesn't.
 - Ids are compared exactly. Old and new episodes may share a name without being related.
-- Statements come in the order in which their readers first appear. `--reader` with someone who bought nothing gives list prices. If `--reader` or `--sales` is given twice, the last one counts.
+- Statements come in the order in which their readers first appear. `--reader` with someone who bought nothing gives list prices.
 - An unknown field in any input is refused. Blank lines among the purchases or the sales are skipped.

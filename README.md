@@ -23,7 +23,7 @@ It prints a statement for each reader, as a line of JSON. Here is Ann's, laid ou
        {"purchase": "p3", "withdrawn": {"part": 250, "whole": 1000},
         "coins": {"paid": 2, "promotional": 1}}]}
 
-`kept` is what her old purchases let her read of an episode without paying its quote. A field that doesn't apply is left out. The command exits with 1 for a mistake in the input, with 2 for a wrong argument or a file that it can't read, and with 3 if statements couldn't be written, as on a full disk. If they go to a pipe that's been closed, as by `| head`, it stops quietly with 141. It prints no statement until all of the input has been accepted.
+`kept` is what her old purchases let her read of an episode without paying its quote. A field that doesn't apply is left out. The command exits with 1 for a mistake in the input, with 2 for a wrong argument, an option that's given twice or a file that it can't read, and with 3 if statements couldn't be written, as on a full disk. If they go to a pipe that's been closed, as by `| head`, it stops quietly with 141. It prints no statement until all of the input has been accepted.
 
 ## The inputs
 example/ has one of each.

@@ -33,6 +33,19 @@ Options is cli.Cli {
   brief as "--brief"
 }
 
+// `reject_repeats` lets a flag repeat, so `--brief` is counted here. After `--`, it's a file's
+// name.
+fn read_options() -> Options {
+  options = cli.read<Options>("recut", reject_repeats: true)
+  args = Env.args()
+  options_end = args.find_where(arg => arg == "--") else args.size
+  if args[..options_end].count(arg => arg == "--brief") > 1 {
+    fail cli.invalid("recut", "--brief was given twice")
+  }
+
+  options
+}
+
 // A mistake in what an input holds, and where it is.
 data Mistake { place: Text, message: Text }
 
@@ -112,7 +125,7 @@ fn print_statements(conversion: Conversion, readers: [ReaderId], is_brief: Bool)
 }
 
 fn main() -> u8 {
-  options = cli.read<Options>("recut") catch e { return cli.report(e) }
+  options = read_options() catch e { return cli.report(e) }
   conversion = read_conversion(options) catch e {
     return match e {
       Mistake(mistake) =>

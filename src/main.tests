@@ -579,3 +579,11 @@ test "an option that's given twice is refused, and no statement is printed" with
       == CommandResult { exit_code: 2, stderr: "recut: {repeated} was given twice (see --help)\n" }
   })
 }
+
+test "a file or a reader that's named like an option doesn't repeat it" with scenarios {
+  with_example(() => {
+    write_file("--brief", example_purchases)
+    expect run_command("--brief --reader=--brief -- map policy --brief")
+      == printing(`{"reader":"--brief","episodes":[],"refunds":[]}`)
+  })
+}
