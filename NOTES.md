@@ -1,6 +1,7 @@
 # Notes
 
 ## Open questions about the spec
+- Should standard input be refused when it's a file that can't be read again? That's so if part of it was read before the command started, or it's open for writing too, as with `<>`. Today it's read as a pipe is, so rule 16 can't be kept for an overwrite there. README.md warns of it.
 - Should a brief statement list an episode that a reader only rents? The ticket that added `--brief` leaves out every quoted episode with `owned_words` of 0, and has the store lock whatever isn't listed. That would lock a running rental, such as Bo's of "island" in the example, against rule 1. So such an episode stays listed, if its quote has something `kept` or a `rented_until`. To leave those out too, the store would need some other way to learn of rentals.
 
 ## Rules that must always hold
@@ -20,7 +21,7 @@ A purchase is of an old episode, and a sale is of a new one.
 13. Leaving an episode out of my brief statement never changes what I'd pay for it.
 14. No change of prices alters what was due or overpaid on my sale that has a `list_price`, or gets it refused.
 15. I never pay to rent an episode that I could already read, whole, until that rental's end.
-16. A repeated option never silently loses my record.
+16. A repeated option, or an overwrite of what was read, never silently loses my record.
 
 ## Other rules
 - A rental that's running at the recut is refunded as a purchase is, however little time it has left. One that has ended gets nothing.
@@ -41,4 +42,5 @@ A purchase is of an old episode, and a sale is of a new one.
 - A brief statement reads no clock, so a rental that ends after the recut keeps its episode listed even once it has ended. One that had ended by the recut doesn't.
 - Ids are compared exactly. Old and new episodes may share a name without being related.
 - Statements come in the order in which their readers first appear. `--reader` with someone who bought nothing gives list prices.
+- If an input has a mistake and has also changed while it was read, the change is what's reported.
 - An unknown field in any input is refused. Blank lines among the purchases or the sales are skipped.

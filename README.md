@@ -23,7 +23,7 @@ It prints a statement for each reader, as a line of JSON. Here is Ann's, laid ou
        {"purchase": "p3", "withdrawn": {"part": 250, "whole": 1000},
         "coins": {"paid": 2, "promotional": 1}}]}
 
-`kept` is what her old purchases let her read of an episode without paying its quote. A field that doesn't apply is left out. The command exits with 1 for a mistake in the input, with 2 for a wrong argument, an option that's given twice or a file that it can't read, and with 3 if statements couldn't be written, as on a full disk. If they go to a pipe that's been closed, as by `| head`, it stops quietly with 141. It prints no statement until all of the input has been accepted.
+`kept` is what her old purchases let her read of an episode without paying its quote. A field that doesn't apply is left out. The command exits with 1 for a mistake in the input, with 2 for a wrong argument, an option that's given twice, or a file that it can't read or that changed while it was read, and with 3 if statements couldn't be written, as on a full disk. If they go to a pipe that's been closed, as by `| head`, it stops quietly with 141. It prints no statement until all of the input has been accepted.
 
 ## The inputs
 example/ has one of each.
@@ -42,6 +42,18 @@ example/ has one of each.
 | `grant_at_percent` | `100` | A reader who owns at least this much of an episode, from 1 to 100, is granted all of it. |
 | `rentals` | `"keep"` | With `"keep"`, rented passages can be read until the rental ends. With `"upgrade"`, running rentals of old episodes become ownership. |
 | `refund_rounding` | `"down"` | Whether a reader's total refund, in each kind of coin, is rounded `"down"` or `"up"` to whole coins. |
+
+### Replacing an export
+To replace an input safely, write the new one under another name in the same folder, and rename it over the old one once it's complete:
+
+    your-export > purchases.new && mv purchases.new purchases.jsonl
+
+The command reads each file up to the size that it had when it was opened. So appending to it, renaming another over it or deleting it during the read still gives the old file's statements. If those bytes are overwritten or cut short before it has finished with that file, it exits with 2, prints no statement and says which input changed. That goes for all four inputs, and for a file that's redirected to standard input by `<`. It tells by comparing 64-bit checksums of three reads, which catch accidents, but not a forgery.
+
+It can't notice:
+- A change behind a pipe, as in `cat purchases.jsonl | …`. Standard input also counts as a pipe if part of it has been read already, or it's open for writing too, as with `<>`.
+- A file that was already half written when it was opened, if the writer then only appends or has paused. Nor can it tell an append from a longer export that lands just after the file is opened, before the bytes that differ are first read. Either way, the last records are left out.
+- A change after it has finished with a file, which does that run no harm. But nothing checks that the purchases and the sales come from the same export.
 
 ## Refunds
 A purchase's exact share is what it spent, times its withdrawn words, divided by its old episode's words. A reader's refunds come in the order of their purchases, with an exact running total of those shares for each kind of coin. Each refund is that total, rounded, less what the earlier refunds gave. So ten purchases of 9 coins that each lose a tenth get back 0 and then 1 nine times.
@@ -166,13 +178,13 @@ These hold for every map, policy, purchase and sale that the library accepts. Mo
 - They cover `can_read` just for the map's own passages, since it believes the `fate` that it's given. Text that's new in this edition (`added_words`) is in no passage, so unlock that by the episode's `outcome`.
 
 ## What's checked at run time
-- That an old episode has some words, which only a bug could make false. It's the one `panic` in the code.
-- That the count of lines in the purchases or the sales fits in 64 bits.
+- That an old episode has some words, and that no line is refused for its length, which only a bug could make false. They're the two `panic`s in the code.
 - The ranges of the numbers that come in, such as that coins aren't negative.
 
 ## What's only tested
 - Reading the inputs' JSON, including which fields may be left out and what they then mean, and the names and layout of a statement's JSON.
 - Which error a refusal gives, and which comes first, and the command's messages and exit codes. test/lost_output.sh tries a full disk and a closed pipe.
+- That a repeated option is refused, and that a changed input is noticed. src/changed_input.tests changes each input at each file operation of a simulated run, and test/changed_input.sh changes a million records under the built program.
 - That the command records every purchase and sale, and asks for every reader's statement, and for a brief one just with `--brief`. Its output is compared with the library's on generated purchases, sales and policies.
 - The order of the passages in `kept`. Whole statements, full and brief, and `can_read`'s answers, are compared with a slow model that follows each word.
 - Size: test/long_serial.sh converts 2.25 million purchases by 3,000 readers into 1,200 episodes. That takes about 4 seconds and 600 MB, since all the purchases are held in memory. It does the same with `--brief`, which takes no longer. Exact totals cost more as a reader's episodes have more different lengths. test/many_lengths.sh has as many purchases, of 1,500 episodes that all lose text and whose lengths are different primes, and converting those takes about 9 seconds. test/million_sales.sh adds a million sales to the first serial, which takes about half as long again, and 900 MB.

@@ -135,3 +135,11 @@ test "a change that leaves an input's bytes alone gets the old file's statements
     expect outcomes_of(input, first, () => overwrite(input, first)) == [:as_before]
   })
 }
+
+test "a line that's appended to a short or an empty file is left for the next run" with scenarios {
+  (input, contents) = each((Input.purchases, example_purchases), (:purchases, ""), (:sales, ""))
+  with_example(() => {
+    expect outcomes_of(input, contents, () => open(input).add(export_of(input, [99])))
+      == [:as_after, :as_before]
+  })
+}

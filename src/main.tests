@@ -1,4 +1,5 @@
 // These tests run the real main on a simulated machine.
+import system { FakeDisk }
 import server/scenarios { CommandResult, run_command, write_file }
 import ./conversion { Statement }
 import ./purchases { PurchaseId }
@@ -586,4 +587,36 @@ test "a file or a reader that's named like an option doesn't repeat it" with sce
     expect run_command("--brief --reader=--brief -- map policy --brief")
       == printing(`{"reader":"--brief","episodes":[],"refunds":[]}`)
   })
+}
+
+test "records may follow a byte-order mark, end in CR LF and lack a last line ending"
+    with scenarios {
+  input = "\u{feff}{example_purchases.utf8_lossy().lines().join("\r\n")}"
+  with_example(() => {
+    write_file("purchases", input)
+    expect run_command(each("map policy purchases", "map policy"), input)
+      == CommandResult { stdout: example_statements }
+  })
+}
+
+// Reads a long file, and calls `meanwhile` with it and the number of each line that's handled.
+fn read_long_file(meanwhile: fn(io.File, Int) fails io.Error) {
+  io.save("long", "{"a".repeat(999)}\n".repeat(1000))
+  file = io.open_to_write("long")
+  read_lines("sales", "long", (number, _) => meanwhile(file, number) catch e { panic("{e}") })
+}
+
+// Reading on would stop at the old size, and so lose the last line.
+test "a line that's put in further on is noticed"
+    with Fs, Disk, FileInfo, FileControl = FakeDisk.new() {
+  expect read_long_file((file, number) => if number == 1 {
+    file.write_at(999_000, "{"b".repeat(999)}\n{"a".repeat(999)}\n")
+  }) fails Changed { input: "sales" }
+}
+
+test "a change that's read and then undone is noticed"
+    with Fs, Disk, FileInfo, FileControl = FakeDisk.new() {
+  expect read_long_file(
+    (file, number) => file.write_at(999_000, if number < 1000 { "b" } else { "a" })
+  ) fails Changed { input: "sales" }
 }

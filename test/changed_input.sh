@@ -26,7 +26,7 @@ delete() { rm live; }
 
 # Runs the command on `live`, which is given as $input says, and makes a change while it's stopped.
 convert_during() {
-  rm -f live
+  rm -f live message
   cp old live
   half=$(($(wc -c < live) / 2))
   case $input in
