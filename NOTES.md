@@ -2,7 +2,6 @@
 
 ## Open questions about the spec
 - Should standard input be refused when it's a file that can't be read again? That's so if part of it was read before the command started, or it's open for writing too, as with `<>`. Today it's read as a pipe is, so rule 16 can't be kept for an overwrite there. README.md warns of it.
-- Should a brief statement list an episode that a reader only rents? The ticket that added `--brief` leaves out every quoted episode with `owned_words` of 0, and has the store lock whatever isn't listed. That would lock a running rental, such as Bo's of "island" in the example, against rule 1. So such an episode stays listed, if its quote has something `kept` or a `rented_until`. To leave those out too, the store would need some other way to learn of rentals.
 
 ## Rules that must always hold
 A purchase is of an old episode, and a sale is of a new one.

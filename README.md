@@ -187,6 +187,6 @@ These hold for every map, policy, purchase and sale that the library accepts. Mo
 - That a repeated option is refused, and that a changed input is noticed. src/changed_input.tests changes each input at each file operation of a simulated run, and test/changed_input.sh changes a million records under the built program.
 - That the command records every purchase and sale, and asks for every reader's statement, and for a brief one just with `--brief`. Its output is compared with the library's on generated purchases, sales and policies.
 - The order of the passages in `kept`. Whole statements, full and brief, and `can_read`'s answers, are compared with a slow model that follows each word.
-- Size: test/long_serial.sh converts 2.25 million purchases by 3,000 readers into 1,200 episodes. That takes about 4 seconds and 600 MB, since all the purchases are held in memory. It does the same with `--brief`, which takes no longer. Exact totals cost more as a reader's episodes have more different lengths. test/many_lengths.sh has as many purchases, of 1,500 episodes that all lose text and whose lengths are different primes, and converting those takes about 9 seconds. test/million_sales.sh adds a million sales to the first serial, which takes about half as long again, and 900 MB.
+- Size: test/long_serial.sh converts 2.25 million purchases by 3,000 readers into 1,200 episodes. That takes about 4 seconds and 600 MB, since all the purchases are held in memory. It does the same with `--brief`, which takes no longer. Exact totals cost more as a reader's episodes have more different lengths. test/many_lengths.sh has as many purchases, of 1,500 episodes that all lose text and whose lengths are different primes, and converting those takes about 9 seconds. test/million_sales.sh adds a million sales to the first serial, which takes about half as long again, and 900 MB. test/long_episode.sh charges 200,000 rentals of an episode that has as many passages.
 
 The library never sees the text, so it can't tell if the map leaves out a passage or miscounts its words. Nor can the command tell that the purchases or the sales were cut off at the end of a line, which would quote readers for text that they own. So if they come through a pipe, check that the program that wrote them succeeded.
