@@ -174,6 +174,8 @@ pub proof fn promotional_coins_change_no_paid_ones(
   prove owned_words(first, reader, listing) == owned_words(second, reader, listing)
   prove receipts_of(first.statement(reader))[at].due
     == receipts_of(second.statement(reader))[at].due
+
+  // In both, the paid coins that are overpaid follow from what's due and the paid coins spent.
   a_sale_costs_no_more_than_was_due(first, reader, at)
   a_sale_costs_no_more_than_was_due(second, reader, at)
 }
@@ -350,6 +352,11 @@ pub proof fn later_records_lower_no_overpayment(
   owned_words_only_grow(earlier, later, reader, listing)
   what_is_due(earlier, reader, at, listing)
   what_is_due(later, reader, at, listing)
+
+  // A rental that was free stays free.
+  prove if sale.tenure is :rented_until(end) and holds_whole(earlier, reader, listing, end - 1us) {
+    holds_whole(later, reader, listing, end - 1us)
+  }
 }
 
 // A reader never pays to rent an episode that her statement already let her read, whole, at the
