@@ -32,7 +32,7 @@ A purchase is of an old episode, and a sale is of a new one.
 - A purchase whose id was already recorded, even as a sale's, is refused as a repeated purchase, and so is one of an old episode that isn't in the map. Those are reported, in that order, before a rental that ends after 9999.
 - A sale is refused for the first of these that applies: its id is taken, its episode isn't a new one of the map, or it's a rental that ends after 9999, that ends at or before the recut, or that has no `list_price` when its episode has no rental price. That's so even if nothing would have been due.
 - A rental price may be 0, or more than the price. One that's `null` is the same as none.
-- Only the sales before a rental can make it free, so it's still due if she then buys the episode or rents it for longer. An earlier rental counts whatever was spent on it.
+- A later sale never makes a rental free, so it's still due if she then buys the episode or rents it for longer. An earlier rental counts whatever was spent on it.
 - Two purchases of one episode are each refunded. Of two rentals, the later end counts.
 - A rental has ended at the very moment of its `rented_until`. Times are rounded down to a microsecond.
 - A `rented_until` more than about 18,000 years ahead can't be read as a time at all, so the command refuses it with that message, and not the one about 9999.

@@ -83,7 +83,7 @@ If B had a `rental_price` of 7, her quote would have one of 5, lowered for her o
     {"quoted": {"price": 10, "rental_price": 5, "kept": [{"passage": "wreck", "tenure": "owned"}],
       "rented_until": "2027-02-10T00:00:00.000Z"}}
 
-- The policy never upgrades these rentals, and they lower no price. `owned_words`, `kept` and refunds come from old purchases alone, and an episode that's granted stays `"granted"`.
+- The policy never upgrades these rentals, and they lower no quote. `owned_words`, `kept` and refunds come from old purchases alone, and an episode that's granted stays `"granted"`.
 - Nothing is due if the episode is granted, or an earlier sale bought it.
 - Nor is anything due on a rental that adds nothing. That's so if an earlier rented sale of the episode ends no sooner. It's also so if the episode has no added words, and the reader's purchases, even those recorded after the sale, open every one of its passages until the rental ends.
 - Otherwise what's due is the price, or the rental price, that all of the reader's purchases earn, even those recorded after the sale. It's lowered from the sale's `list_price` if it has one, and from the map's if not. Quotes always use the map's. A rental is due in full however little time it adds.
@@ -137,7 +137,7 @@ These hold for every map, policy, purchase and sale that the library accepts. Mo
 - A `Policy` that gives only `effective_at` grants at 100%, keeps rentals as rentals and rounds refunds down.
 
 **Rentals**
-- Unless the policy upgrades rentals, renting old episodes changes no owned words, grants or prices, and each tenure in `kept` comes from the reader's own purchases of that passage.
+- Unless the policy upgrades rentals, renting old episodes changes no owned words, grants or quoted prices, and each tenure in `kept` comes from the reader's own purchases of that passage.
 - Under any policy, renting a new episode never makes it granted or bought.
 - Once a reader's rentals of a passage have ended, they can read it only if they could have without them. The one exception is an old rental that the policy upgraded.
 
