@@ -2,11 +2,8 @@
 import io
 import sim
 import server/scenarios { CommandResult, run_command, write_file }
-import ./main
-
-const example_map: Str = embed "../example/map.json"
-const example_policy: Str = embed "../example/policy.json"
-const example_purchases: Str = embed "../example/purchases.jsonl"
+import ./command { with_example }
+import ./example
 
 type Input = map | policy | purchases | sales
 
@@ -23,8 +20,8 @@ fn export_of(input: Input, numbers: [Int]) -> Text {
 
 // Two versions of an input, of one size, which differ near both of their ends.
 fn versions_of(input: Input) -> (Text, Text) {
-  map = example_map.replace(`"episodes"`, " ".repeat(9000) + `"episodes"`)
-  policy = example_policy.replace(",", "," + " ".repeat(9000))
+  map = example.map_json.replace(`"episodes"`, " ".repeat(9000) + `"episodes"`)
+  policy = example.policy_json.replace(",", "," + " ".repeat(9000))
   match input {
     :map => (map, map.replace("600", "700").replace(`"added_words": 50`, `"added_words": 90`))
     :policy => (policy, policy.replace("02-01", "03-01").replace(": 90", ": 99"))
@@ -81,16 +78,6 @@ fn outcomes_of(input: Input, contents: Str, change: concurrent fn()) -> List<Out
   outcomes
 }
 
-fn with_example(scene: fn()) {
-  scenarios.run(main.main, autostart: false, () => {
-    write_file("map", example_map)
-    write_file("policy", example_policy)
-    write_file("purchases", example_purchases)
-    write_file("sales", "")
-    scene()
-  })
-}
-
 // Eight of twelve records, in an order that the keys choose.
 fn drawn_export(input: Input, keys: [u8; 12]) -> Text {
   export_of(input, List.filled_by(12, number => Int(number)).sorted_by(number => keys[number])[..8])
@@ -137,7 +124,8 @@ test "a change that leaves an input's bytes alone gets the old file's statements
 }
 
 test "a line that's appended to a short or an empty file is left for the next run" with scenarios {
-  (input, contents) = each((Input.purchases, example_purchases), (:purchases, ""), (:sales, ""))
+  (input, contents) =
+    each((Input.purchases, example.purchases_json), (:purchases, ""), (:sales, ""))
   with_example(() => {
     expect outcomes_of(input, contents, () => open(input).add(export_of(input, [99])))
       == [:as_after, :as_before]

@@ -1,9 +1,8 @@
 import time
 import ./coins { Coins, Payment, Rounding, Share }
 import ./editions { Listing, PassageId, PassageMap }
-import ./sample { day, passage, plain_policy, purchase, serial }
-
-const example_map: [u8] = embed "../example/map.json"
+import ./example
+import ./sample { day, passage, plain_policy, purchase, readable, sale, serial }
 
 fn converted(
   purchases: [Purchase],
@@ -15,11 +14,40 @@ fn converted(
   conversion
 }
 
-fn readable(statement: Statement, moment: Moment) -> List<PassageId> {
-  serial().passages
-    .filter(passage => statement.can_read(passage, moment))
-    .map(passage => passage.id)
+fn briefly_listed(conversion: Conversion) -> List<NewId> {
+  conversion.brief_statement("ann").episodes.map(standing => standing.episode)
 }
+
+// Old episodes 1, 2 and so on, which lose these shares of their words.
+fn serial_losing(shares: [Share]) -> PassageMap {
+  var passages = List<Passage>()
+  for at, share in shares {
+    from = OldId("{at + 1}")
+    passages.push(passage(PassageId("cut {from}"), share.part, from, :withdrawn))
+    passages.push(passage(PassageId("rest {from}"), share.whole - share.part, from, :moved_to("A")))
+  }
+
+  PassageMap { passages, episodes: [Listing { id: "A", price: 9 }] }
+}
+
+// A hundred old episodes, which each lose a tenth.
+fn trimmed_serial() -> PassageMap {
+  serial_losing(List.filled(100, Share { part: 100, whole: 1000 }))
+}
+
+// Ann buys each of the first `count` old episodes, with paid coins alone.
+fn buying_each(count: Size, paid: Coins) -> List<Purchase> {
+  List.filled_by(count, at => purchase(PurchaseId("p{at}"), OldId("{at + 1}"), :owned, paid, 0))
+}
+
+// The paid and the promotional coins in each of Ann's refunds.
+fn refunded(map: PassageMap, purchases: [Purchase], refund_rounding: Rounding) -> List<(Int, Int)> {
+  converted(purchases, Policy { ..plain_policy(), refund_rounding }, map)
+    .statement("ann").refunds
+    .map(refund => (Int(refund.coins.paid), Int(refund.coins.promotional)))
+}
+
+fn all_paid(amounts: [Int]) -> List<(Int, Int)> { amounts.map(paid => (paid, 0)) }
 
 test "a reader keeps what they bought, and what they rented until the rental ends" {
   statement = converted([
@@ -61,10 +89,7 @@ test "an episode that was bought twice is owned once" {
 }
 
 test "one reader's purchases do nothing for another" {
-  conversion = converted([
-    Purchase { ..purchase("p1", "2", :owned), reader: "bo" },
-    purchase("p2", "1", :owned),
-  ])
+  conversion = converted([purchase("p1", "2", :owned, reader: "bo"), purchase("p2", "1", :owned)])
 
   expect conversion.readers() == ["bo", "ann"]
   expect readable(conversion.statement("ann"), day(10)) == ["storm", "wreck"]
@@ -74,10 +99,9 @@ test "one reader's purchases do nothing for another" {
 
 test "a repeated purchase, or one of an unknown episode, is refused and changes nothing" {
   var conversion = converted([purchase("p1", "1", :owned)])
-  expect conversion.record(Purchase {
-    ..purchase("p1", "2", :owned),
-    reader: each("ann", "bo"),
-  }) fails :repeated_purchase("p1")
+  expect conversion.record(
+    purchase("p1", "2", :owned, reader: each("ann", "bo"))
+  ) fails :repeated_purchase("p1")
 
   expect conversion.record(purchase("p2", "A", :owned)) fails :unknown_episode("A")
   expect conversion.readers() == ["ann"] and conversion.purchases_of("ann").size == 1
@@ -91,10 +115,9 @@ test "a rental that ends after 9999 is refused under any policy, and changes not
   // By the later recut, the rental has ended.
   policy = Policy { effective_at: each(day(10), last_moment + 1h), rentals: each(:keep, :upgrade) }
   var conversion = converted([purchase("p1", "1", :owned)], policy)
-  expect conversion.record(Purchase {
-    ..purchase("p2", "3", late),
-    reader: each("ann", "bo"),
-  }) fails :rental_ends_too_late
+  expect conversion.record(
+    purchase("p2", "3", late, reader: each("ann", "bo"))
+  ) fails :rental_ends_too_late
 
   // The other mistakes are reported first.
   expect conversion.record(purchase("p1", "3", late)) fails :repeated_purchase("p1")
@@ -115,13 +138,9 @@ test "each purchase of a withdrawn episode has its own refund" {
     == [("p1", 5), ("p3", 0)]
 }
 
-fn briefly_listed(conversion: Conversion) -> List<NewId> {
-  conversion.brief_statement("ann").episodes.map(standing => standing.episode)
-}
-
 test "a brief statement grows with each purchase, in the map's order" {
   policy = Policy { ..plain_policy(), grant_at_percent: 90 }
-  var conversion = converted([], policy, json.decode<PassageMap>(example_map))
+  var conversion = converted([], policy, example.map())
   expect briefly_listed(conversion).is_empty()
 
   conversion.record(purchase("p3", "3", :owned))
@@ -149,49 +168,12 @@ test "a brief statement doesn't lock a rented new episode, even one that's all n
   for edit listing in map.episodes { listing.rental_price = 4 }
   var conversion = converted([], map: map)
   new_episode = each(NewId("B"), NewId("D"))
-  conversion.record_sale(Sale {
-    id: "s1",
-    reader: "ann",
-    new_episode,
-    tenure: :rented_until(day(20)),
-    spent: Payment { paid: 4, promotional: 0 },
-  })
+  conversion.record_sale(sale("s1", "ann", new_episode, :rented_until(day(20)), paid: 4))
 
   expect briefly_listed(conversion) == [new_episode]
   expect conversion.brief_statement("ann").episodes[0].outcome is :quoted(quote)
     and quote.rented_until == day(20)
 }
-
-// Old episodes 1, 2 and so on, which lose these shares of their words.
-fn serial_losing(shares: [Share]) -> PassageMap {
-  var passages = List<Passage>()
-  for at, share in shares {
-    from = OldId("{at + 1}")
-    passages.push(passage(PassageId("cut {from}"), share.part, from, :withdrawn))
-    passages.push(passage(PassageId("rest {from}"), share.whole - share.part, from, :moved_to("A")))
-  }
-
-  PassageMap { passages, episodes: [Listing { id: "A", price: 9 }] }
-}
-
-// A hundred old episodes, which each lose a tenth.
-fn trimmed_serial() -> PassageMap {
-  serial_losing(List.filled(100, Share { part: 100, whole: 1000 }))
-}
-
-// Ann buys each of the first `count` old episodes, with paid coins alone.
-fn buying_each(count: Size, paid: Coins) -> List<Purchase> {
-  List.filled_by(count, at => purchase(PurchaseId("p{at}"), OldId("{at + 1}"), :owned, paid, 0))
-}
-
-// The paid and the promotional coins in each of Ann's refunds.
-fn refunded(map: PassageMap, purchases: [Purchase], refund_rounding: Rounding) -> List<(Int, Int)> {
-  converted(purchases, Policy { ..plain_policy(), refund_rounding }, map)
-    .statement("ann").refunds
-    .map(refund => (Int(refund.coins.paid), Int(refund.coins.promotional)))
-}
-
-fn all_paid(amounts: [Int]) -> List<(Int, Int)> { amounts.map(paid => (paid, 0)) }
 
 test "a tenth of 9 paid coins and 1 promotional comes back as one of each, or as none" {
   first = purchase("p1", "1", :owned, paid: 9, promotional: 1)
@@ -216,7 +198,7 @@ test "a tenth of 100 one-coin episodes is 10 coins, even when rounding up" {
 test "a running total leaves out ended rentals and other readers" {
   purchases = [
     purchase("p1", "1", :owned, paid: 5, promotional: 0),
-    Purchase { ..purchase("p2", "1", :owned, paid: 5, promotional: 0), reader: "bo" },
+    purchase("p2", "1", :owned, paid: 5, promotional: 0, reader: "bo"),
     purchase("p3", "2", :rented_until(day(10)), paid: 9, promotional: 0),
     purchase("p4", "3", :rented_until(day(12)), paid: 5, promotional: 0),
   ]

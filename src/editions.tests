@@ -2,7 +2,7 @@ import ./sample { passage, serial }
 
 test "each new episode gets its passages, and counts its added text" {
   episodes = Recut(serial()).episodes
-  expect episodes.map(episode => episode.words) == [600, 1400, 1000, 900]
+  expect episodes.map(episode => episode.words) == [600, 1400, 800, 900]
   expect episodes[1].passages.map(each_passage => each_passage.id) == ["wreck", "island"]
   expect episodes[3].passages.is_empty()
 }

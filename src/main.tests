@@ -1,40 +1,23 @@
 // These tests run the real main on a simulated machine.
 import system { FakeDisk }
 import server/scenarios { CommandResult, run_command, write_file }
+import ./command { refusal, statements_in, with_example }
 import ./conversion { Statement }
+import ./example
 import ./purchases { PurchaseId }
-import ./sample { map_with_rentals }
+import ./sample { charges }
 import ./standings { Quote }
-
-const example_map: [u8] = embed "../example/map.json"
-const example_policy: [u8] = embed "../example/policy.json"
-const example_purchases: [u8] = embed "../example/purchases.jsonl"
-const example_sales: [u8] = embed "../example/sales.jsonl"
-const example_statements: Str = embed "../example/statements.jsonl"
 
 const bought =
   `{"id":"p","reader":"ann","episode":"3","tenure":"owned","spent":{"paid":3,"promotional":0}}`
 
 const sold = `{"id":"s1","reader":"ann","new_episode":"B","tenure":"owned","spent":{"paid":10,"promotional":0}}`
 
-fn with_example(scene: fn()) {
-  scenarios.run(
-    main,
-    autostart: false,
-    files: [("map", example_map), ("policy", example_policy), ("purchases", example_purchases)],
-    scene,
-  )
-}
-
-fn refusal(message: Str) -> CommandResult {
-  CommandResult { exit_code: 1, stderr: "recut: {message}\n" }
-}
-
 test "purchases come from a file or from standard input" with scenarios {
   with_example(() => {
-    expected = CommandResult { stdout: example_statements }
+    expected = CommandResult { stdout: example.statements_json }
     expect run_command("map policy purchases") == expected
-    expect run_command("map policy", input: example_purchases) == expected
+    expect run_command("map policy", input: example.purchases_json) == expected
     expect run_command("map policy", input: "\n \r\n") == CommandResult {}
   })
 }
@@ -42,7 +25,7 @@ test "purchases come from a file or from standard input" with scenarios {
 test "one reader can be asked for, even one with no purchases" with scenarios {
   with_example(() => {
     expect run_command("map policy purchases --reader bo").stdout
-      == "{example_statements.lines()[1]}\n"
+      == "{example.statements_json.lines()[1]}\n"
     stranger = run_command("map policy purchases --reader cy").stdout
     expect stranger.lines().size == 1 and stranger.count(`"owned_words":0`) == 3
   })
@@ -68,7 +51,7 @@ test "the command gives the library's statements, whatever the ids, times and co
   drawn_purchases: List<Purchase>,
   policy: Policy,
 ) with scenarios {
-  map = json.decode<PassageMap>(example_map)
+  map = example.map()
   var conversion = Conversion(Recut(map), policy), input = "", refused_input: Text? = none
   for at, drawn in drawn_purchases {
     purchase = Purchase {
@@ -152,7 +135,7 @@ test "each choice in the policy's file is followed" with scenarios {
 
 test "by default, an episode that lacks one word isn't granted" with scenarios {
   with_example(() => {
-    write_file("map", example_map.replace(`"added_words": 50`, `"added_words": 1`))
+    write_file("map", example.map_json.replace(`"added_words": 50`, `"added_words": 1`))
     write_file("policy", `{"effective_at":"2027-02-01T00:00:00Z"}`)
     expect run_command("map policy", input: bought).stdout
       .contains(`"words":751,"owned_words":750,"outcome":{"quoted":`)
@@ -230,7 +213,7 @@ test "a bad map is refused" with scenarios {
   )
 
   with_example(() => {
-    write_file("map", example_map.replace(right, wrong))
+    write_file("map", example.map_json.replace(right, wrong))
     expect run_command(each("map policy purchases", "map policy purchases --brief"))
       == refusal("the map: {message}")
   })
@@ -238,11 +221,11 @@ test "a bad map is refused" with scenarios {
 
 test "a policy with a misspelled choice, or that grants everything, is refused" with scenarios {
   with_example(() => {
-    write_file("policy", example_policy.replace("percent", "per_cent"))
+    write_file("policy", example.policy_json.replace("percent", "per_cent"))
     expect run_command("map policy purchases") == refusal(
       "the policy: line 1: grant_at_per_cent isn't allowed here. Did you mean grant_at_percent?"
     )
-    write_file("policy", example_policy.replace("90", "0"))
+    write_file("policy", example.policy_json.replace("90", "0"))
     expect run_command("map policy purchases")
       == refusal(`the policy: "grant_at_percent": must be 1 to 100`)
   })
@@ -255,7 +238,7 @@ test "a price, the recut's moment and the paid coins can't be left out" with sce
       == refusal(`line 1 of the purchases: "spent.paid": is needed`)
     write_file("policy", `{}`)
     expect run_command("map policy purchases") == refusal(`the policy: "effective_at": is needed`)
-    write_file("map", example_map.replace(`, "price": 6`, ""))
+    write_file("map", example.map_json.replace(`, "price": 6`, ""))
     expect run_command("map policy purchases") == refusal(`the map: "episodes[0].price": is needed`)
   })
 }
@@ -277,9 +260,9 @@ test "a missing file or argument exits with 2" with scenarios {
 
 test "a quote has a rental price only if its episode does, lowered for owned words" with scenarios {
   with_example(() => {
-    write_file("map", map_with_rentals())
+    write_file("map", json.encode(example.map_with_rentals()))
     expect run_command("map policy purchases") == CommandResult {
-      stdout: example_statements
+      stdout: example.statements_json
         .replace(`"price":10,`, `"price":10,"rental_price":5,`)
         .replace(`"price":14,`, `"price":14,"rental_price":7,`)
         .replace(`"price":8,`, `"price":8,"rental_price":4,`),
@@ -289,10 +272,10 @@ test "a quote has a rental price only if its episode does, lowered for owned wor
 
 test "a sale shows in its reader's statement, after the refunds" with scenarios {
   (sales, overpaid) =
-    each((sold.bytes, `{"paid":0,"promotional":0}`), (example_sales, `{"paid":2,"promotional":2}`))
+    each((sold, `{"paid":0,"promotional":0}`), (example.sales_json, `{"paid":2,"promotional":2}`))
 
   expected = CommandResult {
-    stdout: example_statements
+    stdout: example.statements_json
       .replace(`{"quoted":{"price":10,"kept":[{"passage":"wreck","tenure":"owned"}]}}`, `"bought"`)
       .replace(
         `"promotional":1}}]`,
@@ -304,7 +287,7 @@ test "a sale shows in its reader's statement, after the refunds" with scenarios 
   with_example(() => {
     write_file("sales", sales)
     expect run_command("map policy purchases --sales sales") == expected
-    expect run_command("map policy --sales sales", input: example_purchases) == expected
+    expect run_command("map policy --sales sales", input: example.purchases_json) == expected
   })
 }
 
@@ -312,7 +295,7 @@ test "a file with no sales changes nothing" with scenarios {
   with_example(() => {
     write_file("sales", each("", "\n \r\n"))
     expect run_command("map policy purchases --sales sales")
-      == CommandResult { stdout: example_statements }
+      == CommandResult { stdout: example.statements_json }
   })
 }
 
@@ -320,13 +303,11 @@ test "the command gives the library's statements, whatever the sales" (
   drawn_sales: List<Sale>,
   policy: Policy,
 ) with scenarios {
-  map = json.decode<PassageMap>(map_with_rentals())
+  map = example.map_with_rentals()
   var conversion = Conversion(Recut(map), policy)
   var input = ""
   var first_refusal: (Text, CommandResult)? = none
-  for line in example_purchases.utf8_lossy().lines() {
-    conversion.record(json.decode<Purchase>(line))
-  }
+  for line in example.purchases_json.lines() { conversion.record(json.decode<Purchase>(line)) }
 
   for at, drawn in drawn_sales {
     sale = Sale {
@@ -347,7 +328,7 @@ test "the command gives the library's statements, whatever the sales" (
   }
 
   with_example(() => {
-    write_file("map", map_with_rentals())
+    write_file("map", json.encode(example.map_with_rentals()))
     write_file("policy", json.encode(policy))
     write_file("sales", input)
     result = run_command("map policy purchases --sales sales")
@@ -389,7 +370,7 @@ test "a bad sale is reported with its line, and no statement is printed" with sc
   )
 
   with_example(() => {
-    write_file("map", map_with_rentals())
+    write_file("map", json.encode(example.map_with_rentals()))
     write_file("sales", "{sold}\n{second}\n")
     expect run_command(
       each(
@@ -402,8 +383,8 @@ test "a bad sale is reported with its line, and no statement is printed" with sc
 }
 
 // Ann's purchases in the example, of old episodes 1 and 3.
-fn p1() -> Text { example_purchases.utf8_lossy().lines()[0] }
-fn p3() -> Text { example_purchases.utf8_lossy().lines()[2] }
+fn p1() -> Text { example.purchases_json.lines()[0] }
+fn p3() -> Text { example.purchases_json.lines()[2] }
 
 fn printing(line: Str) -> CommandResult { CommandResult { stdout: "{line}\n" } }
 
@@ -431,7 +412,7 @@ test "a brief statement has its refunds, and a partly owned episode that costs n
   )
 
   with_example(() => {
-    write_file("policy", example_policy.replace("90", percent))
+    write_file("policy", example.policy_json.replace("90", percent))
     expect run_command("map policy --brief", input: p3()) == printing(
       `{"reader":"ann","episodes":[{"episode":"C","words":800,"owned_words":750,"outcome":OUTCOME}],"refunds":[{"purchase":"p3","withdrawn":{"part":250,"whole":1000},"coins":{"paid":2,"promotional":1}}]}`.replace(
         "OUTCOME",
@@ -452,7 +433,7 @@ test "a brief statement lists a bought episode, and its sale" with scenarios {
 
 test "a stranger's brief statement lists no episode, not even a free one" with scenarios {
   with_example(() => {
-    write_file("map", example_map.replace(`"price": 6`, each(`"price": 6`, `"price": 0`)))
+    write_file("map", example.map_json.replace(`"price": 6`, each(`"price": 6`, `"price": 0`)))
     expect run_command("map policy --reader di --brief", input: p1())
       == printing(`{"reader":"di","episodes":[],"refunds":[]}`)
   })
@@ -460,7 +441,7 @@ test "a stranger's brief statement lists no episode, not even a free one" with s
 
 test "a reader with no episode left still gets a brief statement, with her refund" with scenarios {
   with_example(() => {
-    write_file("map", example_map.replace(`{"moved_to": "C"}`, `"withdrawn"`))
+    write_file("map", example.map_json.replace(`{"moved_to": "C"}`, `"withdrawn"`))
     expect run_command("map policy --brief", input: p3()) == printing(
       `{"reader":"ann","episodes":[],"refunds":[{"purchase":"p3","withdrawn":{"part":1000,"whole":1000},"coins":{"paid":8,"promotional":4}}]}`
     )
@@ -470,7 +451,7 @@ test "a reader with no episode left still gets a brief statement, with her refun
 // The store locks an episode that isn't listed.
 test "a brief statement lists what a reader is renting, of either edition" with scenarios {
   with_example(() => {
-    write_file("map", map_with_rentals())
+    write_file("map", json.encode(example.map_with_rentals()))
     write_file("sales", rental_of("C", "2027-02-10T00:00:00Z").replace("ann", "bo"))
     expect run_command("map policy purchases --sales sales --reader bo --brief") == printing(
       `{"reader":"bo","episodes":[{"episode":"B","words":1400,"owned_words":0,"outcome":{"quoted":{"price":14,"rental_price":7,"kept":[{"passage":"island","tenure":{"rented_until":"2027-02-03T00:00:00.000Z"}}]}}},{"episode":"C","words":800,"owned_words":0,"outcome":{"quoted":{"price":8,"rental_price":4,"kept":[],"rented_until":"2027-02-10T00:00:00.000Z"}}}],"refunds":[],"sales":[{"sale":"s2","due":4,"overpaid":{"paid":6,"promotional":0}}]}`
@@ -492,17 +473,6 @@ fn listed_at(price: Str, sale: Str) -> Text {
   sale.replace(`"spent"`, "\"list_price\":{price},\"spent\"")
 }
 
-// For each sale in the statements, what's due and the paid and promotional coins that were
-// overpaid.
-fn charges(result: CommandResult) -> List<(Int, Int, Int)> {
-  expect result.exit_code == 0
-  result.stdout.lines()
-    .flat_map(line => json.decode<Statement>(line).sales else [])
-    .map(
-      receipt => (Int(receipt.due), Int(receipt.overpaid.paid), Int(receipt.overpaid.promotional))
-    )
-}
-
 test "a price cut changes quotes, and just the sales that have no list price" with scenarios {
   unlisted = sold.replace("ann", "cy").replace(":10", ":14")
   (sale, receipt) = each(
@@ -512,7 +482,7 @@ test "a price cut changes quotes, and just the sales that have no list price" wi
   )
 
   with_example(() => {
-    write_file("map", example_map.replace(`"price": 14`, `"price": 7`))
+    write_file("map", example.map_json.replace(`"price": 14`, `"price": 7`))
     write_file("sales", sale)
     result = run_command("map policy purchases --sales sales")
     expect result.exit_code == 0
@@ -530,9 +500,10 @@ test "a sale's list price is lowered for owned words, whatever the map's is now"
   )
 
   with_example(() => {
-    write_file("map", example_map.replace(`"price": 14`, `"price": 20`))
-    write_file("sales", listed_at(list_price, example_sales.utf8_lossy()))
-    expect charges(run_command("map policy purchases --sales sales")) == [charge]
+    write_file("map", example.map_json.replace(`"price": 14`, `"price": 20`))
+    write_file("sales", listed_at(list_price, example.sales_json))
+    expect statements_in(run_command("map policy purchases --sales sales")).flat_map(charges)
+      == [charge]
   })
 }
 
@@ -549,7 +520,7 @@ test "a rental with a list price is accepted once its episode can't be rented" w
   with_example(() => {
     write_file("sales", listed_at("7", rental))
     result = run_command("map policy purchases --sales sales")
-    expect charges(result) == [(5, 2, 0)]
+    expect statements_in(result).flat_map(charges) == [(5, 2, 0)]
     expect result.stdout.contains(
       `{"quoted":{"price":10,"kept":[{"passage":"wreck","tenure":"owned"}],"rented_until":"2027-02-10T00:00:00.000Z"}}`
     )
@@ -583,7 +554,7 @@ test "an option that's given twice is refused, and no statement is printed" with
 
 test "a file or a reader that's named like an option doesn't repeat it" with scenarios {
   with_example(() => {
-    write_file("--brief", example_purchases)
+    write_file("--brief", example.purchases_json)
     expect run_command("--brief --reader=--brief -- map policy --brief")
       == printing(`{"reader":"--brief","episodes":[],"refunds":[]}`)
   })
@@ -591,11 +562,11 @@ test "a file or a reader that's named like an option doesn't repeat it" with sce
 
 test "records may follow a byte-order mark, end in CR LF and lack a last line ending"
     with scenarios {
-  input = "\u{feff}{example_purchases.utf8_lossy().lines().join("\r\n")}"
+  input = "\u{feff}{example.purchases_json.lines().join("\r\n")}"
   with_example(() => {
     write_file("purchases", input)
     expect run_command(each("map policy purchases", "map policy"), input)
-      == CommandResult { stdout: example_statements }
+      == CommandResult { stdout: example.statements_json }
   })
 }
 

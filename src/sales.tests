@@ -1,63 +1,32 @@
 // These use the example's map, policy and purchases, but B can be rented for 7 coins and C for 4.
-// So Ann owns 400 of B's 1,400 words and is granted C, and Bo rents old episode 2 until February 3.
 import json
 import time
 import ./coins { Words }
-import ./conversion { Conversion, Statement }
-import ./editions { Listing, PassageId, PassageMap }
+import ./conversion { Conversion }
+import ./editions { Listing }
+import ./example { february, until }
 import ./policy { Policy, Rentals }
-import ./purchases { Purchase }
-import ./sample { map_with_rentals, purchase }
-
-const example_policy: [u8] = embed "../example/policy.json"
-const example_purchases: Str = embed "../example/purchases.jsonl"
-
-// Midnight in UTC on that day of February 2027. The recut is on the first.
-fn february(day: u8) -> Moment {
-  time.parse("2027-02-{day.zero_pad(2)}T00:00:00Z") else panic("February has no day {day}")
-}
+import ./sample { charges, purchase, readable, sale }
 
 fn year_10000() -> Moment {
   (time.parse("9999-12-31T23:59:59Z") else panic("it's RFC 3339")) + 1s
 }
 
-fn until(day: u8) -> Tenure { :rented_until(february(day)) }
-
-fn sale(
-  id: PurchaseId,
-  reader: ReaderId,
-  new_episode: NewId,
-  tenure: Tenure,
-  paid: Coins = 10,
-  promotional: Coins = 0,
-) -> Sale {
-  Sale { id, reader, new_episode, tenure, spent: Payment { paid, promotional } }
-}
-
 fn with_no_records(rentals: Rentals = :keep) -> Conversion {
-  policy = Policy { ..json.decode<Policy>(example_policy), rentals }
-  Conversion(Recut(json.decode<PassageMap>(map_with_rentals())), policy)
+  Conversion(Recut(example.map_with_rentals()), Policy { ..example.policy(), rentals })
 }
 
 fn example_with(sales: [Sale], rentals: Rentals = :keep) -> Conversion {
   var conversion = with_no_records(rentals)
-  for line in example_purchases.lines() { conversion.record(json.decode<Purchase>(line)) }
+  for bought in example.purchases() { conversion.record(bought) }
   for sold in sales { conversion.record_sale(sold) }
   conversion
 }
 
-fn readable(statement: Statement, moment: Moment) -> List<PassageId> {
-  with_no_records().recut.map.passages
-    .filter(passage => statement.can_read(passage, moment))
-    .map(passage => passage.id)
-}
-
-// For each of a reader's sales, what's due and the paid and promotional coins that were overpaid.
-fn charges(conversion: Conversion, reader: ReaderId) -> List<(Int, Int, Int)> {
-  receipts = conversion.statement(reader).sales else panic("{reader} has no sales")
-  receipts.map(
-    receipt => (Int(receipt.due), Int(receipt.overpaid.paid), Int(receipt.overpaid.promotional))
-  )
+// The example's map and policy, with no records, but A can be rented for 3 coins.
+fn with_a_for_rent(added_words: Words = 0) -> Conversion {
+  map = example.map_with([Listing { id: "A", price: 6, rental_price: 3, added_words }])
+  Conversion(Recut(map), example.policy())
 }
 
 test "readers come in order of first appearance, whether in a purchase or a sale" {
@@ -66,7 +35,7 @@ test "readers come in order of first appearance, whether in a purchase or a sale
   conversion.record(purchase("p1", "1", :owned))
   conversion.record_sale(sale("s2", "bo", "A", :owned))
   conversion.record_sale(sale("s3", "ann", "B", :owned))
-  conversion.record(Purchase { ..purchase("p2", "1", :owned), reader: "cy" })
+  conversion.record(purchase("p2", "1", :owned, reader: "cy"))
   expect conversion.readers() == ["cy", "ann", "bo"]
 }
 
@@ -89,15 +58,20 @@ test "a sale is refused for the first of its mistakes, and changes nothing" {
 
 test "a list price excuses a missing rental price, and no other mistake" {
   var conversion = example_with([])
-  late = Sale { ..sale("p1", "cy", "1", :rented_until(year_10000())), list_price: 3 }
-  expect conversion.record_sale(late) fails :repeated_id("p1")
-  expect conversion.record_sale(Sale { ..late, id: "s1" }) fails :unknown_episode("1")
+  late = Tenure.rented_until(year_10000())
+  expect conversion.record_sale(sale("p1", "cy", "1", late, list_price: 3)) fails :repeated_id("p1")
+  expect conversion.record_sale(sale("s1", "cy", "1", late, list_price: 3)) fails :unknown_episode(
+    "1"
+  )
+  expect conversion.record_sale(
+    sale("s1", "cy", "A", late, list_price: 3)
+  ) fails :rental_ends_too_late
+  expect conversion.record_sale(
+    sale("s1", "cy", "A", until(1), list_price: 3)
+  ) fails :rental_ends_too_early
 
-  rental = Sale { ..late, id: "s1", new_episode: "A" }
-  expect conversion.record_sale(rental) fails :rental_ends_too_late
-  expect conversion.record_sale(Sale { ..rental, tenure: until(1) }) fails :rental_ends_too_early
-  conversion.record_sale(Sale { ..rental, tenure: until(10) })
-  expect charges(conversion, "cy") == [(3, 7, 0)]
+  conversion.record_sale(sale("s1", "cy", "A", until(10), list_price: 3))
+  expect charges(conversion.statement("cy")) == [(3, 7, 0)]
   expect readable(conversion.brief_statement("cy"), february(9)) == ["storm"]
 }
 
@@ -122,7 +96,7 @@ test "an owned sale unlocks the episode for good, and changes nothing else" {
     == Standing { episode: "B", words: 1400, owned_words: 400, outcome: :bought }
   expect readable(ann, year_10000()) == ["storm", "wreck", "island", "sail"]
   expect ann.refunds.map(refund => refund.coins) == [Payment { paid: 2, promotional: 1 }]
-  expect charges(conversion, "ann") == [(10, 0, 0)]
+  expect charges(conversion.statement("ann")) == [(10, 0, 0)]
   expect conversion.statement("bo") == example_with([]).statement("bo")
 }
 
@@ -139,11 +113,11 @@ test "a rented sale isn't upgraded, and the latest end counts" {
   )
   expect readable(renting, february(10) - 1us) == ["wreck", "island"]
   expect readable(renting, february(10)).is_empty()
-  expect charges(conversion, "cy") == [(7, 0, 0), (0, 7, 0)]
+  expect charges(conversion.statement("cy")) == [(7, 0, 0), (0, 7, 0)]
 
   conversion.record_sale(sale("s3", "cy", "B", :owned, paid: 14))
   expect conversion.statement("cy").episodes[1].outcome is :bought
-  expect charges(conversion, "cy") == [(7, 0, 0), (0, 7, 0), (14, 0, 0)]
+  expect charges(conversion.statement("cy")) == [(7, 0, 0), (0, 7, 0), (14, 0, 0)]
 }
 
 test "a rented sale that ends before an old rental doesn't cut it short" {
@@ -154,12 +128,12 @@ test "a rented sale that ends before an old rental doesn't cut it short" {
 
 test "an old rental lowers a rental price only if it's upgraded" {
   rental = sale("s1", "bo", "B", until(2), paid: 7)
-  expect charges(example_with([rental]), "bo") == [(7, 0, 0)]
+  expect charges(example_with([rental]).statement("bo")) == [(7, 0, 0)]
 
   upgraded = example_with([rental], :upgrade)
   expect upgraded.statement("bo").episodes[1]
     is Standing { owned_words: 1000, outcome: :quoted(Quote { price: 4, .. }), .. }
-  expect charges(upgraded, "bo") == [(2, 5, 0)]
+  expect charges(upgraded.statement("bo")) == [(2, 5, 0)]
 }
 
 test "what's due is taken from paid coins first, and the rest is overpaid" {
@@ -172,7 +146,7 @@ test "what's due is taken from paid coins first, and the rest is overpaid" {
     (most, most, 9223372036854775797, most),
   )
 
-  expect charges(example_with([sale("s1", "ann", "B", :owned, paid, promotional)]), "ann")
+  expect charges(example_with([sale("s1", "ann", "B", :owned, paid, promotional)]).statement("ann"))
     == [(10, paid_back, promotional_back)]
 }
 
@@ -184,7 +158,7 @@ test "nothing is due for an episode that's already bought, or granted" {
     sale("s4", "ann", "C", :owned, paid: 8),
   ])
 
-  expect charges(conversion, "ann") == [(10, 0, 0), (0, 7, 3), (0, 5, 0), (0, 8, 0)]
+  expect charges(conversion.statement("ann")) == [(10, 0, 0), (0, 7, 3), (0, 5, 0), (0, 8, 0)]
   expect conversion.statement("ann").episodes.map(standing => standing.outcome)
     == [:granted, :bought, :granted]
 }
@@ -192,22 +166,14 @@ test "nothing is due for an episode that's already bought, or granted" {
 test "a purchase that arrives late lowers what was due" {
   var conversion = with_no_records()
   conversion.record_sale(sale("s1", "ann", "B", :owned, paid: 8, promotional: 6))
-  expect charges(conversion, "ann") == [(14, 0, 0)]
+  expect charges(conversion.statement("ann")) == [(14, 0, 0)]
 
   conversion.record(purchase("p1", "1", :owned, paid: 10, promotional: 0))
-  expect charges(conversion, "ann") == [(10, 0, 4)]
+  expect charges(conversion.statement("ann")) == [(10, 0, 4)]
 
   conversion.record(purchase("p4", "2", :owned))
-  expect charges(conversion, "ann") == [(0, 8, 6)]
+  expect charges(conversion.statement("ann")) == [(0, 8, 6)]
   expect conversion.statement("ann").episodes[1].outcome is :granted
-}
-
-// The example's map and policy, with no records, but A can be rented for 3 coins.
-fn with_a_for_rent(added_words: Words = 0) -> Conversion {
-  example = with_no_records()
-  var map = copy example.recut.map
-  map.episodes[0] = Listing { id: "A", price: 6, rental_price: 3, added_words }
-  Conversion(Recut(map), example.policy)
 }
 
 test "nothing is due on a rental that ends no later than an earlier one" {
@@ -217,10 +183,10 @@ test "nothing is due on a rental that ends no later than an earlier one" {
   }
 
   rentals: List<(Int, Int, Int)> = [(3, 0, 0), (0, 2, 1), (0, 2, 1), (3, 0, 0)]
-  expect charges(conversion, "cy") == rentals
+  expect charges(conversion.statement("cy")) == rentals
 
   conversion.record_sale(sale("s4", "cy", "A", :owned, paid: 6))
-  expect charges(conversion, "cy") == rentals + [(6, 0, 0)]
+  expect charges(conversion.statement("cy")) == rentals + [(6, 0, 0)]
 }
 
 test "nothing is due on a rental if an old one opens the whole episode for as long" {
@@ -236,18 +202,18 @@ test "nothing is due on a rental if an old one opens the whole episode for as lo
   var conversion = with_a_for_rent(added_words)
   conversion.record(purchase("p1", "1", :rented_until(june_1)))
   conversion.record_sale(sale("s1", "ann", "A", :rented_until(end), paid: 3))
-  expect charges(conversion, "ann") == [charge]
+  expect charges(conversion.statement("ann")) == [charge]
 }
 
 test "an old rental that arrives late can leave nothing due, and changes no quote" {
   var conversion = example_with([sale("s1", "ann", "B", until(10), paid: 4, promotional: 3)])
-  expect charges(conversion, "ann") == [(5, 0, 2)]
+  expect charges(conversion.statement("ann")) == [(5, 0, 2)]
 
   conversion.record(purchase("p4", "2", until(9)))
-  expect charges(conversion, "ann") == [(5, 0, 2)]
+  expect charges(conversion.statement("ann")) == [(5, 0, 2)]
 
   conversion.record(purchase("p5", "2", until(10)))
-  expect charges(conversion, "ann") == [(0, 4, 3)]
+  expect charges(conversion.statement("ann")) == [(0, 4, 3)]
   expect conversion.statement("ann").episodes[1].outcome
     is :quoted(Quote { price: 10, rental_price: some(5), .. })
 }

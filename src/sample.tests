@@ -1,37 +1,23 @@
-// A small serial that the tests share.
-//
-//   old episode  | 1               | 2      | 3                 | 4         |
-//   passage      | storm  | wreck  | island | dream     | sail  | song      |
-//   words        | 600    | 400    | 1000   | 250       | 750   | 500       |
-//   new episode  | A      | B               | withdrawn | C     | withdrawn |
-//
-// C also has 250 words of new text, and D is all new.
+// The records that the tests share, and short views of a statement.
 import ./coins { Coins, Payment }
-import ./editions { Fate, Length, Listing, OldId, Passage, PassageId, PassageMap }
+import ./conversion { Statement }
+import ./editions { Fate, Length, Listing, NewId, OldId, Passage, PassageId, PassageMap }
+import ./example
 import ./policy { Policy }
-import ./purchases { Purchase, PurchaseId, Tenure }
+import ./purchases { Purchase, PurchaseId, ReaderId, Tenure }
+import ./sales { Sale }
 
 pub fn passage(id: PassageId, words: Length, from: OldId, fate: Fate) -> Passage {
   Passage { id, words, from, fate }
 }
 
+// The example's map, which example.tests draws, and two more episodes. Old episode 4 is wholly
+// withdrawn, and new episode D is all new.
 pub fn serial() -> PassageMap {
-  PassageMap {
-    passages: [
-      passage("storm", 600, "1", :moved_to("A")),
-      passage("wreck", 400, "1", :moved_to("B")),
-      passage("island", 1000, "2", :moved_to("B")),
-      passage("dream", 250, "3", :withdrawn),
-      passage("sail", 750, "3", :moved_to("C")),
-      passage("song", 500, "4", :withdrawn),
-    ],
-    episodes: [
-      Listing { id: "A", price: 6 },
-      Listing { id: "B", price: 14 },
-      Listing { id: "C", price: 10, added_words: 250 },
-      Listing { id: "D", price: 9, added_words: 900 },
-    ],
-  }
+  var map = example.map()
+  map.passages.push(passage("song", 500, "4", :withdrawn))
+  map.episodes.push(Listing { id: "D", price: 9, added_words: 900 })
+  map
 }
 
 pub fn day(number: u8) -> Moment { Moment.epoch() + 24h * number }
@@ -39,22 +25,39 @@ pub fn day(number: u8) -> Moment { Moment.epoch() + 24h * number }
 // The recut is on day 10.
 pub fn plain_policy() -> Policy { Policy { effective_at: day(10) } }
 
-// One of Ann's purchases.
 pub fn purchase(
   id: PurchaseId,
   episode: OldId,
   tenure: Tenure,
   paid: Coins = 8,
   promotional: Coins = 4,
+  reader: ReaderId = "ann",
 ) -> Purchase {
-  Purchase { id, reader: "ann", episode, tenure, spent: Payment { paid, promotional } }
+  Purchase { id, reader, episode, tenure, spent: Payment { paid, promotional } }
 }
 
-const example_map: [u8] = embed "../example/map.json"
+pub fn sale(
+  id: PurchaseId,
+  reader: ReaderId,
+  new_episode: NewId,
+  tenure: Tenure,
+  paid: Coins = 10,
+  promotional: Coins = 0,
+  list_price: Coins? = none,
+) -> Sale {
+  Sale { id, reader, new_episode, tenure, spent: Payment { paid, promotional }, list_price }
+}
 
-// The map in example/, which isn't the serial above, with rental prices of 7 for B and 4 for C.
-pub fn map_with_rentals() -> List<u8> {
-  example_map
-    .replace(`"price": 14`, `"price": 14, "rental_price": 7`)
-    .replace(`"price": 8`, `"price": 8, "rental_price": 4`)
+// The serial's passages that a statement opens at that moment.
+pub fn readable(statement: Statement, moment: Moment) -> List<PassageId> {
+  serial().passages
+    .filter(passage => statement.can_read(passage, moment))
+    .map(passage => passage.id)
+}
+
+// For each sale, what's due and the paid and promotional coins that were overpaid.
+pub fn charges(statement: Statement) -> List<(Int, Int, Int)> {
+  (statement.sales else []).map(
+    receipt => (Int(receipt.due), Int(receipt.overpaid.paid), Int(receipt.overpaid.promotional))
+  )
 }

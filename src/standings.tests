@@ -21,9 +21,14 @@ test "a merged episode is granted to an owner of both parts, and quoted to an ow
 }
 
 test "added text is charged for, unless the reader owns just enough to be granted it" {
-  holdings: Holdings = Map.of_pairs([("3", :owned)])
-  expect outcome("C", holdings, 75) is :granted
-  expect outcome("C", holdings, 76) is :quoted(Quote { price: 2, .. })
+  recut = Recut(PassageMap {
+    passages: [passage("old text", 750, "1", :moved_to("A"))],
+    episodes: [Listing { id: "A", price: 10, added_words: 250 }],
+  })
+
+  holdings: Holdings = Map.of_pairs([("1", :owned)])
+  expect standing_in(recut.episodes[0], holdings, 75).outcome is :granted
+  expect standing_in(recut.episodes[0], holdings, 76).outcome is :quoted(Quote { price: 2, .. })
 }
 
 test "a reader who holds nothing is quoted the list price, however generous the policy" {
