@@ -1,6 +1,6 @@
 // Helpers for the tests that run the real main on a simulated machine.
-import json
-import server/scenarios { CommandResult }
+import json { Json }
+import server/scenarios { CommandResult, write_file }
 import ./conversion { Statement }
 import ./example
 import ./main
@@ -18,6 +18,20 @@ pub fn with_example(scene: fn()) {
     ],
     scene,
   )
+}
+
+// Purchases or sales, as a line of JSON each.
+pub fn lines_of<Record: Json>(records: [Record]) -> Text {
+  records.map(record => "{json.encode(record)}\n").join("")
+}
+
+pub fn write_records<Record: Json>(path: Str, records: [Record]) {
+  write_file(path, lines_of(records))
+}
+
+// A run that prints just this statement, on one line. The test may spread it over several.
+pub fn printing(statement: Str) -> CommandResult {
+  CommandResult { stdout: "{statement.lines().map(line => line.trim()).join("")}\n" }
 }
 
 pub fn refusal(message: Str) -> CommandResult {

@@ -13,24 +13,6 @@ const bought =
 
 const sold = `{"id":"s1","reader":"ann","new_episode":"B","tenure":"owned","spent":{"paid":10,"promotional":0}}`
 
-test "purchases come from a file or from standard input" with scenarios {
-  with_example(() => {
-    expected = CommandResult { stdout: example.statements_json }
-    expect run_command("map policy purchases") == expected
-    expect run_command("map policy", input: example.purchases_json) == expected
-    expect run_command("map policy", input: "\n \r\n") == CommandResult {}
-  })
-}
-
-test "one reader can be asked for, even one with no purchases" with scenarios {
-  with_example(() => {
-    expect run_command("map policy purchases --reader bo").stdout
-      == "{example.statements_json.lines()[1]}\n"
-    stranger = run_command("map policy purchases --reader cy").stdout
-    expect stranger.lines().size == 1 and stranger.count(`"owned_words":0`) == 3
-  })
-}
-
 test "readers come in order of first appearance, and their ids are compared exactly"
     with scenarios {
   readers = ["bo", "ann", "Ann", "ann ", "", "ann", "bo"]
@@ -243,21 +225,6 @@ test "a price, the recut's moment and the paid coins can't be left out" with sce
   })
 }
 
-test "a missing file or argument exits with 2" with scenarios {
-  with_example(() => {
-    expect run_command(
-      each(
-        "x policy purchases",
-        "map x purchases",
-        "map policy x",
-        "map policy purchases --sales x",
-        "map policy x --brief",
-      )
-    ) == CommandResult { exit_code: 2, stderr: "recut: \"x\": no such file or folder\n" }
-    expect run_command("map").exit_code == 2
-  })
-}
-
 test "a quote has a rental price only if its episode does, lowered for owned words" with scenarios {
   with_example(() => {
     write_file("map", json.encode(example.map_with_rentals()))
@@ -382,92 +349,6 @@ test "a bad sale is reported with its line, and no statement is printed" with sc
   })
 }
 
-// Ann's purchases in the example, of old episodes 1 and 3.
-fn p1() -> Text { example.purchases_json.lines()[0] }
-fn p3() -> Text { example.purchases_json.lines()[2] }
-
-fn printing(line: Str) -> CommandResult { CommandResult { stdout: "{line}\n" } }
-
-test "a brief statement lists what's granted or partly owned, and not the rest" with scenarios {
-  brief = `{"reader":"ann","episodes":[{"episode":"A","words":600,"owned_words":600,"outcome":"granted"},{"episode":"B","words":1400,"owned_words":400,"outcome":{"quoted":{"price":10,"kept":[{"passage":"wreck","tenure":"owned"}]}}}],"refunds":[]}`
-  full = brief.replace(
-    `],"refunds"`,
-    `,{"episode":"C","words":800,"owned_words":0,"outcome":{"quoted":{"price":8,"kept":[]}}}],"refunds"`,
-  )
-
-  with_example(() => {
-    expect run_command(
-      each("map policy --brief", "--brief map policy", "map policy --brief --reader ann"),
-      input: p1(),
-    ) == printing(brief)
-    expect run_command("map policy", input: p1()) == printing(full)
-  })
-}
-
-test "a brief statement has its refunds, and a partly owned episode that costs nothing"
-    with scenarios {
-  (percent, outcome) = each(
-    ("90", `"granted"`),
-    ("100", `{"quoted":{"price":0,"kept":[{"passage":"sail","tenure":"owned"}]}}`),
-  )
-
-  with_example(() => {
-    write_file("policy", example.policy_json.replace("90", percent))
-    expect run_command("map policy --brief", input: p3()) == printing(
-      `{"reader":"ann","episodes":[{"episode":"C","words":800,"owned_words":750,"outcome":OUTCOME}],"refunds":[{"purchase":"p3","withdrawn":{"part":250,"whole":1000},"coins":{"paid":2,"promotional":1}}]}`.replace(
-        "OUTCOME",
-        outcome,
-      )
-    )
-  })
-}
-
-test "a brief statement lists a bought episode, and its sale" with scenarios {
-  with_example(() => {
-    write_file("sales", sold.replace("ann", "cy").replace(":10", ":16"))
-    expect run_command("map policy --sales sales --brief", input: "") == printing(
-      `{"reader":"cy","episodes":[{"episode":"B","words":1400,"owned_words":0,"outcome":"bought"}],"refunds":[],"sales":[{"sale":"s1","due":14,"overpaid":{"paid":2,"promotional":0}}]}`
-    )
-  })
-}
-
-test "a stranger's brief statement lists no episode, not even a free one" with scenarios {
-  with_example(() => {
-    write_file("map", example.map_json.replace(`"price": 6`, each(`"price": 6`, `"price": 0`)))
-    expect run_command("map policy --reader di --brief", input: p1())
-      == printing(`{"reader":"di","episodes":[],"refunds":[]}`)
-  })
-}
-
-test "a reader with no episode left still gets a brief statement, with her refund" with scenarios {
-  with_example(() => {
-    write_file("map", example.map_json.replace(`{"moved_to": "C"}`, `"withdrawn"`))
-    expect run_command("map policy --brief", input: p3()) == printing(
-      `{"reader":"ann","episodes":[],"refunds":[{"purchase":"p3","withdrawn":{"part":1000,"whole":1000},"coins":{"paid":8,"promotional":4}}]}`
-    )
-  })
-}
-
-// The store locks an episode that isn't listed.
-test "a brief statement lists what a reader is renting, of either edition" with scenarios {
-  with_example(() => {
-    write_file("map", json.encode(example.map_with_rentals()))
-    write_file("sales", rental_of("C", "2027-02-10T00:00:00Z").replace("ann", "bo"))
-    expect run_command("map policy purchases --sales sales --reader bo --brief") == printing(
-      `{"reader":"bo","episodes":[{"episode":"B","words":1400,"owned_words":0,"outcome":{"quoted":{"price":14,"rental_price":7,"kept":[{"passage":"island","tenure":{"rented_until":"2027-02-03T00:00:00.000Z"}}]}}},{"episode":"C","words":800,"owned_words":0,"outcome":{"quoted":{"price":8,"rental_price":4,"kept":[],"rented_until":"2027-02-10T00:00:00.000Z"}}}],"refunds":[],"sales":[{"sale":"s2","due":4,"overpaid":{"paid":6,"promotional":0}}]}`
-    )
-  })
-}
-
-test "--brief takes no value" with scenarios {
-  with_example(() => {
-    expect run_command("map policy purchases --brief=false") == CommandResult {
-      exit_code: 2,
-      stderr: "recut: --brief doesn't take a value (see --help)\n",
-    }
-  })
-}
-
 // Gives a sale a `list_price`.
 fn listed_at(price: Str, sale: Str) -> Text {
   sale.replace(`"spent"`, "\"list_price\":{price},\"spent\"")
@@ -531,32 +412,6 @@ test "a rental with a list price is accepted once its episode can't be rented" w
     write_file("sales", listed_at("7", rental.replace("02-10", "02-01")))
     expect run_command("map policy purchases --sales sales")
       == refusal("line 1 of the sales: a rental must end after the recut")
-  })
-}
-
-test "an option that's given twice is refused, and no statement is printed" with scenarios {
-  (options, repeated) = each(
-    ("--sales january --sales february", "--sales"),
-    ("--sales january --sales january", "--sales"),
-    ("--sales=january --brief --sales february", "--sales"),
-    ("--reader ann --reader bo", "--reader"),
-    ("--reader ann --reader=ann", "--reader"),
-    ("--brief --brief", "--brief"),
-  )
-
-  with_example(() => {
-    write_file("january", sold)
-    write_file("february", sold.replace("s1", "s2").replace("ann", "cy"))
-    expect run_command("map policy purchases {options}")
-      == CommandResult { exit_code: 2, stderr: "recut: {repeated} was given twice (see --help)\n" }
-  })
-}
-
-test "a file or a reader that's named like an option doesn't repeat it" with scenarios {
-  with_example(() => {
-    write_file("--brief", example.purchases_json)
-    expect run_command("--brief --reader=--brief -- map policy --brief")
-      == printing(`{"reader":"--brief","episodes":[],"refunds":[]}`)
   })
 }
 
