@@ -29,10 +29,12 @@ pub fn write_records<Record: Json>(path: Str, records: [Record]) {
   write_file(path, lines_of(records))
 }
 
-// A run that prints just this statement, on one line. The test may spread it over several.
-pub fn printing(statement: Str) -> CommandResult {
-  CommandResult { stdout: "{statement.lines().map(line => line.trim()).join("")}\n" }
+// A statement that a test has spread over several lines, as the command prints it.
+pub fn one_line(statement: Str) -> Text {
+  "{statement.lines().map(line => line.trim()).join("")}\n"
 }
+
+pub fn printing(statement: Str) -> CommandResult { CommandResult { stdout: one_line(statement) } }
 
 pub fn refusal(message: Str) -> CommandResult {
   CommandResult { exit_code: 1, stderr: "recut: {message}\n" }

@@ -2,6 +2,7 @@
 # Converts a long serial whose refunds are as hard as they get to add up, with the built program,
 # $PROGRAM. Each of 1,500 old episodes loses 500 words, and their lengths are different primes.
 set -e
+. "$(dirname "$0")/serial.sh"
 
 awk 'BEGIN {
   for (words = 2000; found < 1500; words++) {
@@ -22,13 +23,7 @@ awk 'BEGIN { printf "{\"passages\": [" } {
 }' lengths > map.json
 echo '{"effective_at": "2027-02-01T00:00:00Z"}' > policy.json
 
-# The purchases are those of long_serial.sh.
-awk 'BEGIN {
-  for (e = 0; e < 1500; e++) for (r = 2 * e; r < 3000; r++) {
-    printf "{\"id\":\"%d-%d\",\"reader\":\"%d\",\"episode\":\"%d\",", r, e, r, e
-    print "\"tenure\":\"owned\",\"spent\":{\"paid\":8,\"promotional\":4}}"
-  }
-}' | "$PROGRAM" map.json policy.json > statements
+long_purchases | "$PROGRAM" map.json policy.json > statements
 
 # Each reader's count of refunds, and their total in each kind. No total is close enough to a whole
 # coin for awk's floats to round it wrongly.

@@ -2,20 +2,9 @@
 # Converts the serial of long_serial.sh with the built program, $PROGRAM, after its readers have
 # bought or rented a million new episodes.
 set -e
+. "$(dirname "$0")/serial.sh"
 
-awk 'BEGIN {
-  printf "{\"passages\": ["
-  for (p = 0; p < 6000; p++) {
-    fate = p % 40 == 0 ? "\"withdrawn\"" : "{\"moved_to\": \"" int(p / 5) "\"}"
-    printf "%s{\"id\": \"%d\", \"words\": 500, \"from\": \"%d\", \"fate\": %s}\n",
-      p ? "," : "", p, int(p / 4), fate
-  }
-  printf "], \"episodes\": ["
-  for (e = 0; e < 1200; e++) {
-    printf "%s{\"id\": \"%d\", \"price\": 10, \"rental_price\": 5}\n", e ? "," : "", e
-  }
-  print "]}"
-}' > map.json
+long_map '"price": 10, "rental_price": 5' > map.json
 echo '{"effective_at": "2027-02-01T00:00:00Z"}' > policy.json
 
 # Half of the sales are spread over 1,000 readers, who each buy the last 500 episodes. The rest are
@@ -29,12 +18,7 @@ awk 'BEGIN {
   }
 }' > sales.jsonl
 
-awk 'BEGIN {
-  for (e = 0; e < 1500; e++) for (r = 2 * e; r < 3000; r++) {
-    printf "{\"id\":\"%d-%d\",\"reader\":\"%d\",\"episode\":\"%d\",", r, e, r, e
-    print "\"tenure\":\"owned\",\"spent\":{\"paid\":8,\"promotional\":4}}"
-  }
-}' | "$PROGRAM" map.json policy.json --sales sales.jsonl > statements
+long_purchases | "$PROGRAM" map.json policy.json --sales sales.jsonl > statements
 
 # Each reader's episodes that are bought and rented, and sales at the list price, at the rental
 # price and with nothing due. None of the 1,000 owns any of the text that they bought, and only Cy's
