@@ -7,17 +7,7 @@ import ./main
 
 // The machine starts with the example's inputs, in files named map, policy, purchases and sales.
 pub fn with_example(scene: fn()) {
-  scenarios.run(
-    main.main,
-    autostart: false,
-    files: [
-      ("map", example.map_json),
-      ("policy", example.policy_json),
-      ("purchases", example.purchases_json),
-      ("sales", example.sales_json),
-    ],
-    scene,
-  )
+  scenarios.run(main.main, autostart: false, files: example.inputs, scene)
 }
 
 // Purchases or sales, as a line of JSON each.

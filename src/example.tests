@@ -20,6 +20,14 @@ pub const purchases_json: Str = embed "../example/purchases.jsonl"
 pub const sales_json: Str = embed "../example/sales.jsonl"
 pub const statements_json: Str = embed "../example/statements.jsonl"
 
+// The command's inputs, in the order that it reads them, each with a name for its file.
+pub const inputs: [(Str, [u8])] = [
+  ("map", map_json),
+  ("policy", policy_json),
+  ("purchases", purchases_json),
+  ("sales", sales_json),
+]
+
 pub fn map() -> PassageMap { json.decode<PassageMap>(map_json) }
 pub fn policy() -> Policy { json.decode<Policy>(policy_json) }
 

@@ -17,6 +17,33 @@ fn rental_until(end: Str) -> Text {
   )
 }
 
+// All four inputs.
+
+test "only the first input with a mistake is reported" with scenarios {
+  places = ["the map", "the policy", "line 1 of the purchases", "line 1 of the sales"]
+  with_example(() => {
+    for (path, _) in example.inputs { write_file(path, `{`) }
+    for at, (path, contents) in example.inputs {
+      result = run_command("map policy purchases --sales sales")
+      expect result.exit_code == 1 and result.stdout == ""
+      expect result.stderr.starts_with("recut: {places[at]}: ") and result.stderr.lines().size == 1
+      write_file(path, contents)
+    }
+  })
+}
+
+test "every input may begin with a byte-order mark, and end its lines in CR LF" with scenarios {
+  with_example(() => {
+    plain = run_command("map policy purchases --sales sales")
+    expect plain.exit_code == 0
+    for (path, contents) in example.inputs {
+      write_file(path, concat(["\u{feff}", contents.replace("\n", "\r\n")]))
+    }
+
+    expect run_command("map policy purchases --sales sales") == plain
+  })
+}
+
 // The map and the policy.
 
 test "a bad map is refused" with scenarios {
