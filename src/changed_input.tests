@@ -1,21 +1,29 @@
-// Another program changes an input while the real main reads it, on a simulated machine.
+// Another program changes an input while it's being read, on a simulated machine.
 import io
+import json
 import sim
+import system { FakeDisk }
 import server/scenarios { CommandResult, run_command, write_file }
 import ./command { with_example }
 import ./example
-
-type Input = map | policy | purchases | sales
+import ./input_files { Changed, Input, read_lines }
+import ./purchases { PurchaseId, ReaderId }
+import ./sample { purchase, sale }
 
 // A purchase or a sale for each number. The lines are long and of one length, so that a few of them
 // take several reads, and two exports line up.
 fn export_of(input: Input, numbers: [Int]) -> Text {
-  record =
-    `{"id":"#","reader":"r#",EPISODE,"tenure":"owned","spent":{"paid":8,"promotional":4}}`.replace(
-      "EPISODE",
-      if input is :sales { `"new_episode":"B"` } else { `"episode":"3"` },
-    )
-  numbers.map(number => "{record.replace("#", "{number}").pad_end(2047)}\n").join("")
+  lines = numbers.map(number => {
+    id = PurchaseId("{number}")
+    reader = ReaderId("r{number}")
+    if input is :sales {
+      json.encode(sale(id, reader, "B", :owned, paid: 8, promotional: 4))
+    } else {
+      json.encode(purchase(id, "3", :owned, paid: 8, promotional: 4, reader))
+    }
+  })
+
+  lines.map(line => "{line.pad_end(2047)}\n").join("")
 }
 
 // Two versions of an input, of one size, which differ near both of their ends.
@@ -83,6 +91,13 @@ fn drawn_export(input: Input, keys: [u8; 12]) -> Text {
   export_of(input, List.filled_by(12, number => Int(number)).sorted_by(number => keys[number])[..8])
 }
 
+// Reads a long file, and calls `meanwhile` with it and the number of each line that's handled.
+fn read_long_file(meanwhile: fn(io.File, Int) fails io.Error) {
+  io.save("long", "{"a".repeat(999)}\n".repeat(1000))
+  file = io.open_to_write("long")
+  read_lines(:sales, "long", (number, _) => meanwhile(file, number) catch e { panic("{e}") })
+}
+
 test "whenever one export is written over another, the two are never mixed" (
   is_of_sales: Bool,
   first: [u8; 12],
@@ -130,4 +145,19 @@ test "a line that's appended to a short or an empty file is left for the next ru
     expect outcomes_of(input, contents, () => open(input).add(export_of(input, [99])))
       == [:as_after, :as_before]
   })
+}
+
+// Reading on would stop at the old size, and so lose the last line.
+test "a line that's put in further on is noticed"
+    with Fs, Disk, FileInfo, FileControl = FakeDisk.new() {
+  expect read_long_file((file, number) => if number == 1 {
+    file.write_at(999_000, "{"b".repeat(999)}\n{"a".repeat(999)}\n")
+  }) fails Changed { input: :sales }
+}
+
+test "a change that's read and then undone is noticed"
+    with Fs, Disk, FileInfo, FileControl = FakeDisk.new() {
+  expect read_long_file(
+    (file, number) => file.write_at(999_000, if number < 1000 { "b" } else { "a" })
+  ) fails Changed { input: :sales }
 }

@@ -5,11 +5,10 @@
 import cli
 import io
 import json
-import streams
 import system
-import xxh { Xxh64 }
 import ./conversion { Conversion, PurchaseError, SaleError }
 import ./editions { PassageMap, Recut }
+import ./input_files { Changed, Input, read_lines, read_whole }
 import ./policy { Policy }
 import ./purchases { Purchase, ReaderId }
 import ./sales { Sale }
@@ -51,96 +50,26 @@ fn read_options() -> Options {
 // A mistake in what an input holds, and where it is.
 data Mistake { place: Text, message: Text }
 
-// An input whose file was overwritten or cut short while it was being read.
-data Changed { input: Text }
-
-// Has `consume` read an input to its end, by calling the function that it's given for each chunk.
-//
-// A file is checksummed before that, during it and after it, each time up to the size that it had
-// when it was opened. Its size and modification time won't do, since an append changes those too.
-// Without the first checksum, a longer export that only differed further on would be cut short.
-fn read_unchanged(
-  name: Str,
-  path: Path?,
-  consume: fn(fn() -> List<u8>? fails io.Error) fails io.Error | Mistake,
-) {
-  var input = io.reader_or_stdin(path)
-  if input.size() is none { return consume(() => input.next()) }  // A pipe can't be read again.
-
-  is_unchanged = {
-    first = checksum(edit input)
-    var consumed = Xxh64.new()
-    consume(() => {
-      chunk = try input.next()
-      consumed.add(chunk)
-      chunk
-    }) catch Mistake(mistake) {
-      // A mix of two exports may have a mistake that's in neither.
-      if checksum(edit input) != first { fail Changed { input: name } }
-      fail mistake
-    }
-
-    consumed.digest() == first and checksum(edit input) == first
-  } catch io.Error { reason: :busy, .. } {
-    false  // The file has become shorter.
-  }
-
-  if not is_unchanged { fail Changed { input: name } }
-}
-
-// Reads a whole file, and leaves it at its start.
-fn checksum(edit input: io.Reader) -> u64 {
-  var hash = Xxh64.new()
-  _ = input.seek(0)
-  while input.next() is some(chunk) { hash.add(chunk) }
-  _ = input.seek(0)
-  hash.digest()
-}
-
-fn read_whole(name: Str, file: cli.File) -> List<u8> {
-  var contents = List<u8>()
-  read_unchanged(
-    name,
-    file.path(),
-    next_chunk => while next_chunk() is some(chunk) { contents.extend(chunk) },
-  )
-  contents
-}
-
-// A line comes without its ending, and the first without any byte-order mark.
-fn read_lines(name: Str, path: Path?, handle: fn(Int, [u8]) fails Mistake) {
-  var lines = streams.LineReader.new(system.no_limit)
-  read_unchanged(name, path, next_chunk => {
-    while lines.next(next_chunk) catch streams.LineTooLong(_) { panic("lines have no limit") } {
-      line = lines.line()
-      handle(
-        lines.number,
-        if lines.number == 1 { line.strip_prefix("\u{feff}") else line } else { line },
-      )
-    }
-  })
-}
-
 fn read_recut(file: cli.File) -> Recut {
-  source = read_whole("map", file)
+  source = read_whole(:map, file.path())
   Recut(json.decode_strict<PassageMap>(source)) catch e {
     fail Mistake { place: "the map", message: "{e}" }
   }
 }
 
 fn read_policy(file: cli.File) -> Policy {
-  source = read_whole("policy", file)
+  source = read_whole(:policy, file.path())
   json.decode_strict<Policy>(source) catch e {
     fail Mistake { place: "the policy", message: "{e}" }
   }
 }
 
 fn record_each_line(
-  ledger: Str,
+  input: Input,
   file: cli.File?,
   record: fn([u8]) fails json.Error | PurchaseError | SaleError,
 ) {
-  read_lines(ledger, file?.path(), (line_number, line) => {
+  read_lines(input, file?.path(), (line_number, line) => {
     if line.trim().is_empty() { return }
     record(line) catch e {
       message = match e {
@@ -150,7 +79,7 @@ fn record_each_line(
         SaleError(refused) => "{refused}"
       }
 
-      fail Mistake { place: "line {line_number} of the {ledger}", message }
+      fail Mistake { place: "line {line_number} of the {input.name}", message }
     }
   })
 }
@@ -158,12 +87,12 @@ fn record_each_line(
 fn read_conversion(options: Options) -> Conversion {
   var conversion = Conversion(read_recut(options.map), read_policy(options.policy))
   record_each_line(
-    "purchases",
+    :purchases,
     options.purchases,
     line => conversion.record(json.decode_strict<Purchase>(line)),
   )
   if options.sales is some(file) {
-    record_each_line("sales", file, line => conversion.record_sale(json.decode_strict<Sale>(line)))
+    record_each_line(:sales, file, line => conversion.record_sale(json.decode_strict<Sale>(line)))
   }
 
   conversion
@@ -200,7 +129,7 @@ fn main() -> u8 {
     return match e {
       Mistake(mistake) =>
         io.report(1, "recut: {system.unquoted_line("{mistake.place}: {mistake.message}")}")
-      Changed(changed) => io.report(2, "recut: the {changed.input} changed while being read")
+      Changed(changed) => io.report(2, "recut: the {changed.input.name} changed while being read")
       io.Error(unreadable) => io.report(2, "recut: {unreadable}")
     }
   }

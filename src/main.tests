@@ -1,6 +1,5 @@
 // That the command prints the library's statements. Its other tests are in options.tests,
 // inputs.tests, changed_input.tests, command_sales.tests and command_brief.tests.
-import system { FakeDisk }
 import server/scenarios { CommandResult, run_command, write_file }
 import ./command { lines_of, refusal, statements_in, with_example }
 import ./example
@@ -99,26 +98,4 @@ test "the command gives the library's statements, whatever the sales" (
       expect run_command("map policy purchases --sales sales") == expected
     }
   })
-}
-
-// Reads a long file, and calls `meanwhile` with it and the number of each line that's handled.
-fn read_long_file(meanwhile: fn(io.File, Int) fails io.Error) {
-  io.save("long", "{"a".repeat(999)}\n".repeat(1000))
-  file = io.open_to_write("long")
-  read_lines("sales", "long", (number, _) => meanwhile(file, number) catch e { panic("{e}") })
-}
-
-// Reading on would stop at the old size, and so lose the last line.
-test "a line that's put in further on is noticed"
-    with Fs, Disk, FileInfo, FileControl = FakeDisk.new() {
-  expect read_long_file((file, number) => if number == 1 {
-    file.write_at(999_000, "{"b".repeat(999)}\n{"a".repeat(999)}\n")
-  }) fails Changed { input: "sales" }
-}
-
-test "a change that's read and then undone is noticed"
-    with Fs, Disk, FileInfo, FileControl = FakeDisk.new() {
-  expect read_long_file(
-    (file, number) => file.write_at(999_000, if number < 1000 { "b" } else { "a" })
-  ) fails Changed { input: "sales" }
 }
