@@ -4,4 +4,7 @@ stet 55 sha384:26ddffcae810c9e652173bd82c143449b901fbec22662ef3d37be99e9c436ea6b
 limits src/main.stet
   may read args
   only src/input_files may use files
-  only src/main may use src/input_files.stet
+
+  // So the library can't reach a file by way of the command's modules either.
+  only src/inputs may use src/input_files.stet
+  only src/main may use src/inputs.stet

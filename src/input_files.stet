@@ -13,6 +13,10 @@ pub type Input = map | policy | purchases | sales
 // An input whose file was overwritten or cut short while it was being read.
 pub data Changed { input: Input }
 
+pub Changed is Shown {
+  fn text(self) -> LogLine { "the {@input.name} changed while being read" }
+}
+
 pub fn read_whole(input: Input, path: Path) -> List<u8> {
   var source = Source.open(input, path), contents = List<u8>()
   while source.next_chunk() is some(chunk) { contents.extend(chunk) }

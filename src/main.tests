@@ -1,9 +1,14 @@
 // That the command prints the library's statements. Its other tests are in options.tests,
 // inputs.tests, changed_input.tests, command_sales.tests and command_brief.tests.
+import json
 import server/scenarios { CommandResult, run_command, write_file }
 import ./command { lines_of, refusal, statements_in, with_example }
+import ./conversion { Conversion }
+import ./editions { Recut }
 import ./example
-import ./purchases { PurchaseId }
+import ./policy { Policy }
+import ./purchases { Purchase, PurchaseId }
+import ./sales { Sale }
 import ./sample { purchase }
 
 test "readers come in order of first appearance, and their ids are compared exactly"
