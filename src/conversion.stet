@@ -7,7 +7,7 @@ import ./policy { Policy }
 import ./purchases { Purchase, PurchaseId, ReaderId, Tenure, holdings_of }
 import ./refunds { Refund, refunds_of }
 import ./sales { Receipt, Sale, apply_sales, follows_sales, is_offered, is_receipt_for }
-import ./standings { Standing, standing_in, tenure_of_whole }
+import ./standings { Standing, standing_in }
 
 must only panic explicitly
 
@@ -277,8 +277,14 @@ pub fn Conversion.statement(self, reader: ReaderId) -> Statement {
     receipts.size == sales.size and every at, sale in sales {
       spec episode = @recut.episodes[@recut.positions[sale.new_episode]]
       spec earned = standing_in(episode, holdings_of(purchases, @policy), @policy.grant_at_percent)
-      spec held = tenure_of_whole(episode, holdings_of(purchases, @policy))
-      is_receipt_for(receipts[at], sale, sales[..at], earned, held)
+      is_receipt_for(
+        receipts[at],
+        sale,
+        sales[..at],
+        episode,
+        earned,
+        holdings_of(purchases, @policy),
+      )
     }
   }
 
