@@ -4,6 +4,9 @@ part of promises
 
 spec fn receipts_of(statement: Statement) -> [Receipt] { statement.sales else [] }
 
+// The last moment at which a rental with this end is running. Moments are a microsecond apart.
+spec fn last_moment_before(end: Moment) -> Moment { end - 1us }
+
 proof fn lowering_has_one_answer(listed: Int, owned: Int, words: Int) {
   claim every first: Int, second: Int {
     if is_lowered(first, listed, owned, words) and is_lowered(second, listed, owned, words) {
@@ -61,12 +64,13 @@ proof fn whole_tenure_follows_purchases(
   spec purchases = conversion.purchases_of(reader)
   spec holdings = holdings_of(purchases, conversion.policy)
 
-  claim (tenure_of_whole(episode, holdings) is some(held) and held.lasts_until(end))
-    == holds_whole(conversion, reader, conversion.recut.map.episodes[at], end - 1us)
+  claim (tenure_of_whole(episode, holdings) is some(whole) and whole.lasts_until(end))
+    == holds_whole(conversion, reader, conversion.recut.map.episodes[at], last_moment_before(end))
 
   prove every old_id: OldId {
     (holdings.get(old_id) is some(tenure) and tenure.lasts_until(end))
-      == (owns(purchases, conversion.policy, old_id) or rents(purchases, old_id, end - 1us))
+      == (owns(purchases, conversion.policy, old_id)
+        or rents(purchases, old_id, last_moment_before(end)))
   }
 }
 
@@ -84,8 +88,8 @@ pub proof fn what_is_due(conversion: Conversion, reader: ReaderId, at: Size, lis
   spec owned = owned_words(conversion, reader, listing)
   spec words = new_words(listing, conversion.recut.map.passages)
   spec is_covered = sales[at].tenure is :rented_until(end)
-    and (is_renting(sales[..at], listing.id, end - 1us)
-      or holds_whole(conversion, reader, listing, end - 1us))
+    and (is_renting(sales[..at], listing.id, last_moment_before(end))
+      or holds_whole(conversion, reader, listing, last_moment_before(end)))
 
   claim if owns_enough(conversion, reader, listing) or buys(sales[..at], listing.id) or is_covered {
     due == 0
@@ -212,6 +216,13 @@ pub proof fn new_prices_leave_a_past_sale_alone(
   prove owned_words(after, reader, repriced) == owned_words(before, reader, listing)
   what_is_due(before, reader, at, listing)
   what_is_due(after, reader, at, repriced)
+
+  // Both are due nothing, or the same list price lowered for the same words.
+  spec words = new_words(listing, before.recut.map.passages)
+  prove new_words(repriced, after.recut.map.passages) == words
+  lowering_has_one_answer(sales[at].list_price else 0, owned_words(before, reader, listing), words)
+  prove receipts_of(after.statement(reader))[at].due
+    == receipts_of(before.statement(reader))[at].due
 }
 
 // Nor does a change of prices decide whether such a sale is accepted.
@@ -354,8 +365,9 @@ pub proof fn later_records_lower_no_overpayment(
   what_is_due(later, reader, at, listing)
 
   // A rental that was free stays free.
-  prove if sale.tenure is :rented_until(end) and holds_whole(earlier, reader, listing, end - 1us) {
-    holds_whole(later, reader, listing, end - 1us)
+  prove if sale.tenure is :rented_until(end)
+      and holds_whole(earlier, reader, listing, last_moment_before(end)) {
+    holds_whole(later, reader, listing, last_moment_before(end))
   }
 }
 
@@ -375,7 +387,7 @@ pub proof fn nothing_is_paid_to_rent_what_could_be_read(
   spec position = earlier.recut.positions[sale.new_episode]
   spec listing = earlier.recut.map.episodes[position]
   spec statement = earlier.statement(reader)
-  spec last_moment = end - 1us
+  spec last_moment = last_moment_before(end)
 
   require sale.tenure == :rented_until(end)
   require every passage in earlier.recut.map.passages {

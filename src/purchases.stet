@@ -22,6 +22,8 @@ pub data Purchase is Json {
 
 pub type Tenure = owned | rented_until(Moment)
 
+// Whether it's still running at that moment. Use this to ask what can be read, or what counts at
+// the recut. A rental has ended at the very moment of its end.
 pub fn Tenure.lasts_past(self, moment: Moment) -> Bool {
   match self {
     :owned => true
@@ -29,6 +31,8 @@ pub fn Tenure.lasts_past(self, moment: Moment) -> Bool {
   }
 }
 
+// Whether it ends no sooner than that moment. Use this to compare it with another rental's end, and
+// not to ask what can be read, since it's true of a rental that has just ended.
 pub fn Tenure.lasts_until(self, moment: Moment) -> Bool {
   match self {
     :owned => true
