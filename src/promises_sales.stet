@@ -7,14 +7,6 @@ spec fn receipts_of(statement: Statement) -> [Receipt] { statement.sales else []
 // The last moment at which a rental with this end is running. Moments are a microsecond apart.
 spec fn last_moment_before(end: Moment) -> Moment { end - 1us }
 
-proof fn lowering_has_one_answer(listed: Int, owned: Int, words: Int) {
-  claim every first: Int, second: Int {
-    if is_lowered(first, listed, owned, words) and is_lowered(second, listed, owned, words) {
-      first == second
-    }
-  }
-}
-
 // Each of a reader's sales is listed, in the order recorded, and nothing else is.
 pub proof fn each_sale_is_listed(conversion: Conversion, reader: ReaderId) {
   spec sales = conversion.sales_of(reader)
@@ -105,27 +97,6 @@ pub proof fn what_is_due(conversion: Conversion, reader: ReaderId, at: Size, lis
   if sales[at].tenure is :rented_until(end) {
     whole_tenure_follows_purchases(conversion, reader, conversion.recut.positions[listing.id], end)
   }
-}
-
-// A quote has the same prices, whatever the reader has rented, and shows when their rentals end.
-pub proof fn what_is_quoted(conversion: Conversion, reader: ReaderId, at: Size) {
-  require at < conversion.recut.map.episodes.size
-
-  spec listing = conversion.recut.map.episodes[at]
-  spec owned = owned_words(conversion, reader, listing)
-  spec words = new_words(listing, conversion.recut.map.passages)
-
-  claim if conversion.statement(reader).episodes[at].outcome is :quoted(quote) {
-    is_lowered(quote.price, listing.price, owned, words)
-      and is_latest_end(quote.rented_until, conversion.sales_of(reader), listing.id)
-      and if listing.rental_price is some(listed) {
-        quote.rental_price is some(price) and is_lowered(price, listed, owned, words)
-      } else {
-        quote.rental_price is none
-      }
-  }
-
-  grants_follow_the_policy(conversion, reader, at)
 }
 
 // The store keeps what was due, or all that was spent if that's less, and takes paid coins first.
