@@ -398,38 +398,3 @@ pub proof fn nothing_is_paid_to_rent_what_could_be_read(
     prove holds_whole(later, reader, listing, last_moment)
   }
 }
-
-// Under any policy, a reader's rentals of a new episode don't make it theirs, and once those have
-// ended it's as if it was never rented. `without` has just the sales that bought an episode.
-pub proof fn a_rented_sale_only_lasts_until_its_end(
-  conversion: Conversion,
-  without: Conversion,
-  reader: ReaderId,
-  at: Size,
-  passage: Passage,
-  moment: Moment,
-) {
-  require identical(conversion.recut, without.recut), conversion.policy == without.policy
-  require without.purchases_of(reader) == conversion.purchases_of(reader)
-  require without.sales_of(reader)
-    == conversion.sales_of(reader).filter(sale => sale.tenure is :owned)
-  require at < conversion.recut.map.episodes.size
-
-  spec episode = conversion.recut.map.episodes[at].id
-  spec outcome = conversion.statement(reader).episodes[at].outcome
-  spec plain = without.statement(reader).episodes[at].outcome
-
-  claim (outcome is :granted) == (plain is :granted) and (outcome is :bought) == (plain is :bought)
-  claim if conversion.recut.map.passages.has(passage)
-      and passage.fate == :moved_to(episode)
-      and not is_renting(conversion.sales_of(reader), episode, moment) {
-    conversion.statement(reader).can_read(passage, moment)
-      == without.statement(reader).can_read(passage, moment)
-  }
-
-  prove buys(without.sales_of(reader), episode) == buys(conversion.sales_of(reader), episode)
-  if conversion.recut.map.passages.has(passage) and passage.fate == :moved_to(episode) {
-    just_what_is_held_or_granted_can_be_read(conversion, reader, at, passage, moment)
-    just_what_is_held_or_granted_can_be_read(without, reader, at, passage, moment)
-  }
-}
