@@ -1,4 +1,6 @@
 // What a reader is promised, in terms of their purchases and sales, the map and their statement.
+// Each subject has a part in promises/. This file has the terms that they share, and the promises
+// about a statement as a whole.
 
 import json
 import ./coins { Kind, coins_in, is_lowered }
@@ -14,11 +16,8 @@ import ./refunds { amounts_in, losses_in, refundable }
 import ./sales { Receipt, Sale, buys, is_latest_end, is_renting }
 import ./standings { Standing, tenure_of_whole }
 
-part promises/reading
-part promises/quotes
-part promises/rentals
-part promises/refunds
-part promises_sales, promises_brief
+part promises/reading, promises/quotes, promises/rentals, promises/refunds
+part promises/sales, promises/later_records, promises/brief
 
 spec fn owned_words(conversion: Conversion, reader: ReaderId, listing: Listing) -> Int {
   purchases = conversion.purchases_of(reader)
@@ -37,38 +36,10 @@ spec fn owns_enough(conversion: Conversion, reader: ReaderId, listing: Listing) 
     >= conversion.policy.grant_at_percent * new_words(listing, conversion.recut.map.passages)
 }
 
-// A store may have paid the refunds so far, so recording more purchases leaves them as they were.
-pub proof fn later_purchases_change_no_refund(
-  earlier: Conversion,
-  later: Conversion,
-  reader: ReaderId,
-) {
-  require identical(earlier.recut, later.recut), earlier.policy == later.policy
-  require earlier.purchases_of(reader).is_prefix_of(later.purchases_of(reader))
+spec fn receipts_of(statement: Statement) -> [Receipt] { statement.sales else [] }
 
-  spec before = earlier.statement(reader).refunds
-  spec after = later.statement(reader).refunds
-
-  claim before.is_prefix_of(after)
-
-  spec first = earlier.purchases_of(reader)
-  spec more = later.purchases_of(reader)[first.size..]
-  prove later.purchases_of(reader) == first + more
-  prove refundable(later.purchases_of(reader), later.recut, later.policy)
-    == refundable(first, earlier.recut, earlier.policy)
-      + refundable(more, earlier.recut, earlier.policy)
-  prove every kind: Kind {
-    amounts_in(kind, before).is_prefix_of(amounts_in(kind, after))
-  } by {
-    losses_settle_refunds(
-      amounts_in(kind, before),
-      amounts_in(kind, after),
-      losses_of(earlier, reader, kind),
-      losses_of(later, reader, kind),
-      earlier.policy.refund_rounding,
-    )
-  }
-}
+// The last moment at which a rental with this end is running. Moments are a microsecond apart.
+spec fn last_moment_before(end: Moment) -> Moment { end - 1us }
 
 pub proof fn other_readers_make_no_difference(
   first: Conversion,
