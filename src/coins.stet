@@ -31,9 +31,7 @@ pub spec fn is_lowered(price: Int, listed: Int, owned: Int, words: Int) -> Bool 
 // What it costs to complete an episode. It's rounded down, since the fraction of a coin that
 // rounding up would add is a charge for text that the reader owns.
 pub fn price_to_complete(list_price: Coins, owned: Share) -> Coins {
-  spec lacking = owned.whole - owned.part
-
-  claim result * owned.whole <= list_price * lacking < (result + 1) * owned.whole
+  claim is_lowered(result, list_price, owned.part, owned.whole)
   claim result <= list_price
   claim if owned.part == 0 { result == list_price }
 

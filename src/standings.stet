@@ -1,7 +1,7 @@
 // Where a reader stands with one new episode: they're granted it, have bought it, or are quoted a
 // price for the rest.
 
-import ./coins { Coins, Share, Words, price_to_complete }
+import ./coins { Coins, Share, Words, is_lowered, price_to_complete }
 import ./editions { Episode, Length, NewId, Passage, PassageId }
 import ./policy { Percent }
 import ./purchases { Holdings, Tenure }
@@ -60,16 +60,14 @@ pub fn standing_in(episode: Episode, holdings: Holdings, grant_at_percent: Perce
 
   // The price is the list price of the words that the reader lacks, rounded down.
   claim if result.outcome is :quoted(quote) {
-    spec exact = episode.listing.price * (result.words - result.owned_words)
-    quote.price * result.words <= exact < (quote.price + 1) * result.words
+    is_lowered(quote.price, episode.listing.price, result.owned_words, result.words)
   }
 
   // So is the rental price, if the episode has one.
   claim if result.outcome is :quoted(quote) {
     (quote.rental_price is none) == (episode.listing.rental_price is none)
       and if quote.rental_price is some(price) and episode.listing.rental_price is some(listed) {
-        spec exact = listed * (result.words - result.owned_words)
-        price * result.words <= exact < (price + 1) * result.words
+        is_lowered(price, listed, result.owned_words, result.words)
       } else {
         true
       }

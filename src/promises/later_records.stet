@@ -44,8 +44,8 @@ pub proof fn later_records_take_no_text_away(
   if earlier.recut.map.episodes.find_where(listing => passage.fate == :moved_to(listing.id))
       is some(at) {
     owned_words_only_grow(earlier, later, reader, earlier.recut.map.episodes[at])
-    just_what_is_held_or_granted_can_be_read(earlier, reader, at, passage, moment)
-    just_what_is_held_or_granted_can_be_read(later, reader, at, passage, moment)
+    what_can_be_read(earlier, reader, at, passage, moment)
+    what_can_be_read(later, reader, at, passage, moment)
   }
 }
 

@@ -2,6 +2,7 @@
 
 part of promises
 
+// An episode is granted exactly when the reader owns enough of it. Otherwise a sale may buy it.
 pub proof fn grants_follow_the_policy(conversion: Conversion, reader: ReaderId, at: Size) {
   require at < conversion.recut.map.episodes.size
 
@@ -17,7 +18,8 @@ pub proof fn grants_follow_the_policy(conversion: Conversion, reader: ReaderId, 
       and not owns_enough(conversion, reader, listing))
 }
 
-// A quote has the same prices, whatever the reader has rented, and shows when their rentals end.
+// A quote's prices are the map's, lowered for owned words, whatever the reader has rented. It shows
+// when their rentals of the episode end.
 pub proof fn what_is_quoted(conversion: Conversion, reader: ReaderId, at: Size) {
   require at < conversion.recut.map.episodes.size
 
@@ -39,24 +41,20 @@ pub proof fn what_is_quoted(conversion: Conversion, reader: ReaderId, at: Size) 
 }
 
 // A quote is at most the list price of the words that the reader doesn't own, and there's none for
-// an episode that they own all of.
+// an episode that they own all of. The two promises above imply this. It's spelled out so that it
+// doesn't rest on `is_lowered`, which the code's own claims share with them.
 pub proof fn owned_text_is_never_charged_for(conversion: Conversion, reader: ReaderId, at: Size) {
-  require at < conversion.recut.episodes.size
+  require at < conversion.recut.map.episodes.size
 
-  spec purchases = conversion.purchases_of(reader)
-  spec episode = conversion.recut.episodes[at]
-  spec standing = conversion.statement(reader).episodes[at]
-  spec owned = episode.passages.sum(passage => if owns(purchases, conversion.policy, passage.from) {
-    passage.words
-  } else {
-    0
-  })
+  spec listing = conversion.recut.map.episodes[at]
+  spec owned = owned_words(conversion, reader, listing)
+  spec words = new_words(listing, conversion.recut.map.passages)
 
-  claim standing.owned_words == owned
-  claim if standing.outcome is :quoted(quote) {
-    owned < episode.words
-      and quote.price * episode.words <= episode.listing.price * (episode.words - owned)
+  claim if conversion.statement(reader).episodes[at].outcome is :quoted(quote) {
+    owned < words and quote.price * words <= listing.price * (words - owned)
   }
+
+  grants_follow_the_policy(conversion, reader, at)
 }
 
 proof fn lowering_has_one_answer(listed: Int, owned: Int, words: Int) {

@@ -2,9 +2,10 @@
 
 part of promises
 
-// What a store is told when it asks about a passage of the new episode at `at`, whether it asks the
-// statement or that episode's standing. A moment before the recut gets the recut's answer.
-pub proof fn just_what_is_held_or_granted_can_be_read(
+// A passage of the new episode at `at` can be read exactly when a purchase, a grant or a sale opens
+// it, whether a store asks the statement or that episode's standing. A moment before the recut gets
+// the recut's answer.
+pub proof fn what_can_be_read(
   conversion: Conversion,
   reader: ReaderId,
   at: Size,

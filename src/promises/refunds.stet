@@ -50,28 +50,17 @@ pub proof fn refunds_are_rounded_once(conversion: Conversion, reader: ReaderId, 
   prove refunds[..losses.size] == refunds and losses[..losses.size] == losses
 }
 
-// Each refund is less than a coin from its own purchase's exact share. It's no more than that
-// purchase spent, and all of it if the whole episode is withdrawn.
-pub proof fn each_refund_is_fair(conversion: Conversion, reader: ReaderId, kind: Kind) {
+// Each refund is of one of the reader's own purchases. In each kind of coin, it's less than a coin
+// from that purchase's exact share, no more than it spent, and all of that if the whole episode is
+// withdrawn.
+pub proof fn each_refund_is_fair(conversion: Conversion, reader: ReaderId) {
   claim every refund in conversion.statement(reader).refunds {
-    any purchase in conversion.purchases_of(reader) {
-      purchase.id == refund.purchase and is_fair(coins_in(refund.coins, kind), Loss {
-        spent: coins_in(purchase.spent, kind),
-        withdrawn: refund.withdrawn,
-      })
-    }
-  }
-}
-
-// Every refund is of one of the reader's own purchases, and within what that cost in each kind of
-// coin.
-pub proof fn refunds_were_spent(conversion: Conversion, reader: ReaderId) {
-  claim every refund in conversion.statement(reader).refunds {
+    spec withdrawn = refund.withdrawn
     any purchase in conversion.purchases_of(reader) {
       purchase.id == refund.purchase
         and purchase.reader == reader
-        and refund.coins.paid <= purchase.spent.paid
-        and refund.coins.promotional <= purchase.spent.promotional
+        and is_fair(refund.coins.paid, Loss { spent: purchase.spent.paid, withdrawn })
+        and is_fair(refund.coins.promotional, Loss { spent: purchase.spent.promotional, withdrawn })
     }
   }
 }
@@ -172,5 +161,5 @@ pub proof fn no_refund_is_shared(conversion: Conversion, reader: ReaderId, other
     every others in conversion.statement(other).refunds { refund.purchase != others.purchase }
   }
 
-  refunds_were_spent(conversion, other)
+  each_refund_is_fair(conversion, other)
 }

@@ -68,8 +68,8 @@ pub proof fn renting_is_not_owning(
     rentals_earn_nothing(conversion, without, reader, at)
     grants_follow_the_policy(conversion, reader, at)
     grants_follow_the_policy(without, reader, at)
-    just_what_is_held_or_granted_can_be_read(conversion, reader, at, passage, moment)
-    just_what_is_held_or_granted_can_be_read(without, reader, at, passage, moment)
+    what_can_be_read(conversion, reader, at, passage, moment)
+    what_can_be_read(without, reader, at, passage, moment)
   }
 }
 
@@ -138,7 +138,7 @@ pub proof fn a_rented_sale_only_lasts_until_its_end(
 
   prove buys(without.sales_of(reader), episode) == buys(conversion.sales_of(reader), episode)
   if conversion.recut.map.passages.has(passage) and passage.fate == :moved_to(episode) {
-    just_what_is_held_or_granted_can_be_read(conversion, reader, at, passage, moment)
-    just_what_is_held_or_granted_can_be_read(without, reader, at, passage, moment)
+    what_can_be_read(conversion, reader, at, passage, moment)
+    what_can_be_read(without, reader, at, passage, moment)
   }
 }

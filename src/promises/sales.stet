@@ -284,7 +284,7 @@ pub proof fn nothing_is_paid_to_rent_what_could_be_read(
       }
     } by {
       if passage.fate == :moved_to(listing.id) {
-        just_what_is_held_or_granted_can_be_read(earlier, reader, position, passage, last_moment)
+        what_can_be_read(earlier, reader, position, passage, last_moment)
       }
     }
 
