@@ -17,67 +17,66 @@ pub type Conversion {
   by_reader: Map<ReaderId, Account>,
   recorded_ids: Set<PurchaseId>,
 }
-  claim every _, account in @by_reader { have_different_ids(account.purchases) }
-  claim every _, account in @by_reader { sales_have_different_ids(account.sales) }
+  // Each purchase is under its own reader, and is one that `record` accepts. So a statement can
+  // look up its withdrawn share, and write its end.
   claim every reader, account in @by_reader {
     every purchase in account.purchases {
       purchase.reader == reader
-        and @recorded_ids.has(purchase.id)
         and @recut.withdrawn_shares.has(purchase.episode)
         and not ends_after_9999(purchase.tenure)
     }
   }
+
+  // So is each sale, by `record_sale`. A statement can find its episode and a price for it.
   claim every reader, account in @by_reader {
     every sale in account.sales {
       sale.reader == reader
-        and @recorded_ids.has(sale.id)
         and is_offered(sale, @recut)
         and not ends_after_9999(sale.tenure)
         and sale.tenure.lasts_past(@policy.effective_at)
     }
   }
+
+  // No account is empty, or `readers` would list someone who has no record.
   claim every _, account in @by_reader {
     not (account.purchases.is_empty() and account.sales.is_empty())
   }
 
-  // No id is taken unless some reader has that purchase or sale, or a new one could be refused.
-  claim every id in @recorded_ids {
-    any _, account in @by_reader { has_id(account.purchases, id) or has_sale(account.sales, id) }
+  // Every record's id is taken, or a repeat of it could be accepted.
+  claim every _, account in @by_reader {
+    every id in ids_of(account.purchases, account.sales) { @recorded_ids.has(id) }
   }
 
-  // No two readers have a purchase with the same id, or a sale.
-  claim every reader, account in @by_reader {
-    every other, others in @by_reader {
-      reader == other
-        or every purchase in account.purchases { not has_id(others.purchases, purchase.id) }
-    }
+  // No other id is taken, or a new record could be refused.
+  claim every id in @recorded_ids {
+    any _, account in @by_reader { ids_of(account.purchases, account.sales).has(id) }
   }
+
+  // No reader has an id twice, so nothing is given back to them twice.
+  claim every _, account in @by_reader { are_different(ids_of(account.purchases, account.sales)) }
+
+  // No two readers share an id, so nothing is given back to both.
   claim every reader, account in @by_reader {
     every other, others in @by_reader {
-      reader == other or every sale in account.sales { not has_sale(others.sales, sale.id) }
+      reader == other or every id in ids_of(account.purchases, account.sales) {
+        not ids_of(others.purchases, others.sales).has(id)
+      }
     }
   }
 
 // One reader's records, in the order recorded.
 type Account { purchases: List<Purchase> = [], sales: List<Sale> = [] }
 
-pub spec fn has_id(purchases: [Purchase], id: PurchaseId) -> Bool {
-  any purchase in purchases { purchase.id == id }
+spec fn ids_of(purchases: [Purchase], sales: [Sale]) -> [PurchaseId] {
+  claim every purchase in purchases { result.has(purchase.id) }
+  claim every sale in sales { result.has(sale.id) }
+
+  purchases.map(purchase => purchase.id) + sales.map(sale => sale.id)
 }
 
-pub spec fn has_sale(sales: [Sale], id: PurchaseId) -> Bool {
-  any sale in sales { sale.id == id }
-}
-
-pub spec fn have_different_ids(purchases: [Purchase]) -> Bool {
-  every later in 0..purchases.size {
-    every earlier in 0..later { purchases[earlier].id != purchases[later].id }
-  }
-}
-
-pub spec fn sales_have_different_ids(sales: [Sale]) -> Bool {
-  every later in 0..sales.size {
-    every earlier in 0..later { sales[earlier].id != sales[later].id }
+spec fn are_different(ids: [PurchaseId]) -> Bool {
+  every later in 0..ids.size {
+    every earlier in 0..later { ids[earlier] != ids[later] }
   }
 }
 
@@ -142,9 +141,7 @@ pub spec fn Conversion.knows(self, reader: ReaderId) -> Bool {
 }
 
 pub spec fn Conversion.has_recorded(self, id: PurchaseId) -> Bool {
-  any reader: ReaderId {
-    has_id(@purchases_of(reader), id) or has_sale(@sales_of(reader), id)
-  }
+  any reader: ReaderId { ids_of(@purchases_of(reader), @sales_of(reader)).has(id) }
 }
 
 // The readers who have a purchase or a sale, in the order in which they were first recorded.
