@@ -85,6 +85,10 @@ const year_10000 = Moment.from_seconds(253_402_300_800)
 
 fn ends_after_9999(tenure: Tenure) -> Bool { tenure is :rented_until(end) and end >= year_10000 }
 
+// The same moment as `year_10000`, for claims. It's counted in days, and apart from the code's, so
+// that a slip in either is caught.
+pub spec fn end_of_9999() -> Moment { Moment.epoch() + 24h * 2_932_897 }
+
 // What one reader has after the recut. `episodes` are in the map's order, and a full statement has
 // every new one. `refunds` follow the order of the purchases. `sales` are in the order recorded, or
 // none if the reader has none.
@@ -169,10 +173,7 @@ pub fn Conversion.sales_of(self, reader: ReaderId) -> [Sale] {
 pub fn Conversion.record(edit self, purchase: Purchase) fails PurchaseError {
   spec is_repeated = (old self).has_recorded(purchase.id)
   spec is_in_map = any passage in (old @recut).map.passages { passage.from == purchase.episode }
-
-  // The year 10000 begins this many days after 1970 does.
-  spec is_too_late =
-    purchase.tenure is :rented_until(end) and end >= Moment.epoch() + 24h * 2_932_897
+  spec is_too_late = purchase.tenure is :rented_until(end) and end >= end_of_9999()
 
   claim succeeds == (is_in_map and not is_repeated and not is_too_late)
   claim if fails { identical(self, old self) }
@@ -216,7 +217,7 @@ pub fn Conversion.record_sale(edit self, sale: Sale) fails SaleError {
   }
 
   spec ends_out_of_range = sale.tenure is :rented_until(end)
-    and (end <= (old @policy).effective_at or end >= Moment.epoch() + 24h * 2_932_897)
+    and (end <= (old @policy).effective_at or end >= end_of_9999())
 
   claim succeeds == (is_listed and not is_repeated and not ends_out_of_range)
   claim if fails { identical(self, old self) }
@@ -253,7 +254,8 @@ pub fn Conversion.record_sale(edit self, sale: Sale) fails SaleError {
   @by_reader.get_or_insert(sale.reader, Account {}).sales.push(sale)
 }
 
-// A reader with no purchases is quoted the list price of everything.
+// Anyone can be asked for. A reader with no purchase and no sale is quoted the map's prices for
+// everything.
 pub fn Conversion.statement(self, reader: ReaderId) -> Statement {
   spec purchases = @purchases_of(reader)
   spec sales = @sales_of(reader)

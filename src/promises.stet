@@ -4,7 +4,7 @@
 
 import json
 import ./coins { Kind, coins_in, is_lowered }
-import ./conversion { Conversion, Statement }
+import ./conversion { Conversion, Statement, end_of_9999 }
 import ./editions { Listing, NewId, OldId, Passage, Recut, is_withdrawn_share, new_words }
 import ./losses {
   Loss, are_rounded_once, exact_total, is_fair, is_rounded, losses_settle_refunds,
@@ -54,21 +54,19 @@ pub proof fn other_readers_make_no_difference(
 }
 
 // RFC 3339 has four digits for the year. Every time in a statement is after the recut, and before
-// 10000-01-01T00:00:00Z, which is 2,932,897 days after the start of 1970.
+// the year 10000.
 pub proof fn no_time_is_after_9999(conversion: Conversion, reader: ReaderId, at: Size) {
   require at < conversion.recut.episodes.size
 
   claim if conversion.statement(reader).episodes[at].outcome is :quoted(quote) {
     every kept in quote.kept {
-      if kept.tenure is :rented_until(end) {
-        conversion.policy.effective_at < end < Moment.epoch() + 24h * 2_932_897
-      }
+      if kept.tenure is :rented_until(end) { conversion.policy.effective_at < end < end_of_9999() }
     }
   }
 
   claim if conversion.statement(reader).episodes[at].outcome is :quoted(quote)
       and quote.rented_until is some(end) {
-    conversion.policy.effective_at < end < Moment.epoch() + 24h * 2_932_897
+    conversion.policy.effective_at < end < end_of_9999()
   }
 }
 

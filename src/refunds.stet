@@ -8,7 +8,7 @@ import ./purchases { Purchase, PurchaseId }
 
 must only panic explicitly
 
-// `withdrawn` is the share of the old episode that's gone. `coins` may be none.
+// `withdrawn` is the share of the old episode that's gone. A refund may be of zero coins.
 pub data Refund { purchase: PurchaseId, withdrawn: Share, coins: Payment }
 
 // The map has every recorded purchase's episode. Any other is taken to have lost nothing.
