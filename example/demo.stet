@@ -1,4 +1,5 @@
 // Two old episodes are merged into one, and Ann bought only the first.
+// In another project, import publisher/recut in place of recut.
 import recut { Conversion, Listing, Passage, PassageMap, Payment, Policy, Purchase, Recut }
 
 fn main() {
