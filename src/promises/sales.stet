@@ -271,8 +271,6 @@ pub proof fn nothing_is_paid_to_rent_what_could_be_read(
   what_is_quoted(earlier, reader, position)
   owned_words_only_grow(earlier, later, reader, listing)
   what_is_due(later, reader, at, listing)
-  prove last_moment >= earlier.policy.effective_at
-  prove sales.is_prefix_of(later.sales_of(reader)[..at])
   if not (owns_enough(earlier, reader, listing)
       or buys(sales, listing.id)
       or is_renting(sales, listing.id, last_moment)) {
